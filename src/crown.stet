@@ -1,0 +1,102 @@
+// The leader and branches of a tree. Nothing here aims at a shape: mats and flags are just what's
+// left when each shoot has been through its own winters and summers.
+import ./seasons { Facing, Length, Site }
+
+const max_height = 3200
+const sprout_height = 80
+const sprout_branch = 30
+
+// Branches grow in pairs, one on each side, and each pair is a whorl.
+pub const whorl_spacing = 200
+const whorls = 16
+
+// Branches below this height can creep along the ground, much farther than others reach.
+const creeping_height = 400
+pub const longest_branch = 1000
+
+// A branch is a bud, of no length, until the leader has reached its height. `lost` is the length
+// that last winter took from it.
+pub data Branch { height: Length, facing: Facing, length: Length = 0, lost: Length = 0 }
+
+pub type Crown { pub readonly height: Length, pub readonly branches: List<Branch> }
+  // No branch hangs in the air above the trunk.
+  claim every branch in @branches { branch.height <= @height or branch.length == 0 }
+
+pub fn Crown.sprout() -> Crown {
+  branches = List.filled_by(2 * whorls, i => Branch {
+    height: sprout_height + i / 2 * whorl_spacing,
+    facing: if i % 2 == 0 { :windward } else { :lee },
+    length: if i < 2 { sprout_branch } else { 0 },
+  })
+
+  Crown { height: sprout_height, branches }
+}
+
+// Returns the total length of the branches.
+pub fn Crown.foliage(self) -> Int { @branches.sum(branch => branch.length) }
+
+// Returns the height of a solid fence that would stop as much snow. A thin tree lets most through.
+pub fn Crown.fence_height(self) -> Length {
+  thickness = @branches.sum(branch => min(branch.length, whorl_spacing))
+  min(@height, thickness * 2 / 3)
+}
+
+pub fn Crown.endure_winter(edit self, site: Site) {
+  // What's under the snow is safe, and whatever sticks out is cut back.
+  claim if old @height <= site.snow {
+    @height == old @height
+  } else {
+    site.snow <= @height < old @height
+  }
+
+  claim @branches.size == (old @branches).size
+  claim every i, was in old @branches {
+    if was.height <= site.snow or was.length == 0 {
+      @branches[i].length == was.length
+    } else {
+      @branches[i].length < was.length
+    }
+  }
+
+  height = @height - min(site.scour(@height, :leader), site.exposure(@height))
+  self = Crown { height, branches: @branches.map(branch => branch.after_winter(site, height)) }
+}
+
+fn Branch.after_winter(self, site: Site, tree_height: Length) -> Branch {
+  fell_with_leader = @height > tree_height
+  lost = if fell_with_leader { @length } else { min(@length, site.scour(@height, @facing)) }
+  Branch { ..self, length: @length - lost, lost }
+}
+
+pub fn Crown.grow(edit self, site: Site) {
+  // Nothing shrinks in summer, and nothing grows by more than its own days in the open allow.
+  claim old @height <= @height <= old @height + 2 * site.growing_days(old @height)
+  claim @branches.size == (old @branches).size
+  claim every i, was in old @branches {
+    was.length <= @branches[i].length <= was.length + site.growing_days(was.height)
+  }
+
+  // A leader that had a summer does grow, until the tree is as tall as it can be.
+  claim if site.growing_days(old @height) > 0 and old @height < max_height { @height > old @height }
+
+  height = lengthened(@height, site.growing_days(@height) * 6 / 5, max_height)
+  self = Crown { height, branches: @branches.map(branch => branch.after_summer(site, height)) }
+}
+
+fn Branch.after_summer(self, site: Site, tree_height: Length) -> Branch {
+  if @height > tree_height { return self }
+  growth = site.growing_days(@height) * 2 / 3
+  Branch { ..self, length: lengthened(@length, growth, @full_length(tree_height)) }
+}
+
+// Branches are longer the farther they are below the tip, which makes a sheltered tree a cone.
+fn Branch.full_length(self, tree_height: Length) -> Int {
+  in_cone = 150 + (tree_height - @height) / 4
+  if @height >= creeping_height { return in_cone }
+  max(in_cone, if @facing is :lee { longest_branch } else { longest_branch / 2 })
+}
+
+// A shoot that's already past its limit, as when the leader above it was cut back, stays as it is.
+fn lengthened(length: Length, growth: Size, limit: Int) -> Length {
+  max(length, min(length + growth, limit))
+}

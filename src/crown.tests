@@ -1,0 +1,51 @@
+fn grown_at(site: Site, years: Int) -> Crown {
+  var crown = Crown.sprout()
+  for _ in 0..years {
+    crown.endure_winter(site)
+    crown.grow(site)
+  }
+
+  crown
+}
+
+fn Crown.length_at(self, height: Length, facing: Facing) -> Length {
+  branch = @branches.first_where(each => each.height == height and each.facing == facing)
+  branch?.length else panic("no whorl is at that height")
+}
+
+test "a sprout on bare ground loses every branch in one winter" {
+  var crown = Crown.sprout()
+  crown.endure_winter(Site { snow: 30, wind: 80, summer: 100 })
+  expect crown.foliage() == 0 and crown.height == 40
+}
+
+test "each branch grows for its own days in the open" {
+  var crown = grown_at(Site { snow: 300, wind: 10, summer: 100 }, 8)
+  was = copy crown
+  crown.grow(Site { snow: 1000, wind: 10, summer: 100 })
+  expect crown.length_at(80, :lee) == was.length_at(80, :lee)
+  expect crown.length_at(280, :lee) == was.length_at(280, :lee) + 6
+  expect crown.length_at(480, :lee) == was.length_at(480, :lee) + 18
+}
+
+test "in the full wind a tree creeps along under the snow, as a mat" {
+  crown = grown_at(Site { snow: 350, wind: 100, summer: 90 }, 100)
+  expect crown.height < 700
+  expect crown.length_at(280, :lee) == longest_branch
+  expect crown.length_at(480, :lee) < 50
+}
+
+test "in half the wind it's a flag, with branches only in the lee of its trunk" {
+  crown = grown_at(Site { snow: 350, wind: 50, summer: 100 }, 100)
+  expect 1000 < crown.height < 2000
+  expect crown.length_at(680, :lee) > 200 and crown.length_at(680, :windward) < 50
+}
+
+test "out of the wind it stands to its full height, with branches on both sides" {
+  crown = grown_at(Site { snow: 350, wind: 5, summer: 100 }, 100)
+  expect crown.height == max_height
+  expect crown.length_at(1280, :lee) == crown.length_at(1280, :windward)
+  expect crown.fence_height() == max_height
+}
+
+test "a sprout stops almost no snow" { expect Crown.sprout().fence_height() == 40 }
