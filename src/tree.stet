@@ -1,0 +1,90 @@
+// The life of a tree: a crown, and a ring for every year.
+import ./crown { Crown }
+import ./seasons { Days, Length, Site }
+
+// A tree this tall counts toward the tree line.
+pub const full_tree_height = 2000
+const flag_height = 700
+const seedling_years = 10
+
+// The record of one year. `width` is in hundredths of a millimeter, `days_uncovered` is for the
+// tip of the tree, and `percent_scoured` is the share of its branches that the winter took.
+pub data Ring { year: Int, width: Size, snow: Length, days_uncovered: Days, percent_scoured: Size }
+
+pub type Death = scoured | smothered | old_age
+pub type Form = seedling | mat | flag | upright | snag
+
+pub type Tree {
+  pub readonly first_year: Int,
+  lifespan: Size,
+  pub readonly crown: Crown,
+  pub readonly rings: List<Ring> = [],
+  pub readonly death: Death? = none,
+}
+  // No year is skipped or recorded twice, and no ring ever changes.
+  claim every i, ring in @rings { ring.year == @first_year + i }
+  claim every method {
+    (old @rings).is_prefix_of(@rings) and @first_year == old @first_year
+  }
+
+pub fn Tree.sprout(year: Int, lifespan: Size) -> Tree {
+  Tree { first_year: year, lifespan, crown: Crown.sprout() }
+}
+
+pub fn Tree.is_alive(self) -> Bool { @death is none }
+pub fn Tree.age(self) -> Size { @rings.size }
+pub fn Tree.is_full_tree(self) -> Bool { @is_alive() and @crown.height >= full_tree_height }
+
+// Takes the tree through a winter and the summer after it.
+pub fn Tree.live_year(edit self, site: Site) {
+  proved require @is_alive()
+
+  claim @rings.size == (old @rings).size + 1
+  claim if site.growing_days(@crown.height) == 0 { @rings[@rings.size - 1].width == 0 }
+
+  foliage_in_autumn = @crown.foliage()
+  @crown.endure_winter(site)
+  ring = ring_for(@first_year + @age(), @crown, foliage_in_autumn, site)
+  @rings.push(ring)
+  @death = cause_of_death(@crown, @rings, @lifespan)
+  if @is_alive() { @crown.grow(site) }
+}
+
+// Each branch that came through the winter feeds the trunk for as long as it's uncovered, and
+// mending the winter's damage comes out of that.
+fn ring_for(year: Int, crown: Crown, foliage_in_autumn: Int, site: Site) -> Ring {
+  food = crown.branches.sum(branch => branch.length * site.growing_days(branch.height))
+  lost = foliage_in_autumn - crown.foliage()
+  Ring {
+    year,
+    width: max(3 * food - 400 * lost, 0) / foliage_in_autumn,
+    snow: site.snow,
+    days_uncovered: site.days_uncovered(crown.height),
+    percent_scoured: (100 * lost).ceil_div(foliage_in_autumn),
+  }
+}
+
+fn cause_of_death(crown: Crown, rings: [Ring], lifespan: Size) -> Death? {
+  if crown.foliage() == 0 { return :scoured }
+
+  // An older tree has more put by, so it can go without growth for longer.
+  endurance = min(2 + rings.size / 8, 8)
+  recent = rings.last_items(endurance)
+  if recent.size == endurance and recent.all(ring => ring.width == 0) {
+    return if recent.all(ring => ring.percent_scoured > 0) { :scoured } else { :smothered }
+  }
+
+  if rings.size >= lifespan { :old_age } else { none }
+}
+
+pub fn Tree.form(self) -> Form {
+  if not @is_alive() { return :snag }
+  if @age() < seedling_years { return :seedling }
+  if @crown.height < flag_height { return :mat }
+
+  // Only the upper half counts, since the snow keeps even a flag's skirt green.
+  upper = @crown.branches.filter(branch => 2 * branch.height > @crown.height)
+  windward = upper.sum(branch => if branch.facing is :windward { branch.length } else { 0 })
+  lee = upper.sum(branch => if branch.facing is :lee { branch.length } else { 0 })
+  if @is_full_tree() or 2 * windward > lee { :upright } else { :flag }
+}

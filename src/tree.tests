@@ -1,0 +1,63 @@
+const sheltered = Site { snow: 350, wind: 20, summer: 100 }
+const bare = Site { snow: 30, wind: 80, summer: 100 }
+const deep_drift = Site { snow: 2500, wind: 20, summer: 100 }
+
+// Returns a tree that sprouted in 2000, and has had these years, or as many as it survived.
+fn after(years: [Site], lifespan: Size = 400) -> Tree {
+  var tree = Tree.sprout(2000, lifespan)
+  for site in years {
+    if tree.is_alive() { tree.live_year(site) }
+  }
+
+  tree
+}
+
+test "a ring records its year" {
+  expect after([]).rings.is_empty()
+  expect after([sheltered]).rings
+    == [Ring { year: 2000, width: 144, snow: 350, days_uncovered: 78, percent_scoured: 0 }]
+}
+
+test "a year with no growth has a ring too" {
+  tree = after([sheltered, deep_drift, sheltered])
+  expect tree.rings.map(ring => (ring.year, ring.width > 0))
+    == [(2000, true), (2001, false), (2002, true)]
+  expect tree.is_alive()
+}
+
+test "a gale leaves a narrow ring" {
+  start = List.filled(20, sheltered)
+  calm = after(start + [sheltered]).rings[20]
+  gale = after(start + [Site { ..sheltered, wind: 90 }]).rings[20]
+  expect gale.percent_scoured > calm.percent_scoured
+
+  // The branches under the snow go on feeding the trunk, so it still grows a little.
+  expect (calm.width, gale.width) == (130, 84)
+}
+
+test "a seedling dies on bare ground, and under a drift that outlasts two summers" {
+  expect after([bare, sheltered]).death == :scoured and after([bare, sheltered]).age() == 1
+  expect after([deep_drift, deep_drift]).death == :smothered
+}
+
+test "an old mat outlasts years that would kill a seedling" {
+  start = List.filled(60, Site { snow: 350, wind: 100, summer: 100 })
+  expect after(start + List.filled(7, deep_drift)).is_alive()
+  expect after(start + List.filled(8, deep_drift)).death == :smothered
+}
+
+test "a tree dies at the end of its lifespan" {
+  tree = after(List.filled(40, sheltered), lifespan: 30)
+  expect tree.death == :old_age and tree.age() == 30 and tree.form() == :snag
+}
+
+test "the wind decides a tree's form" {
+  (wind, form) = each((100, Form.mat), (50, Form.flag), (8, Form.upright))
+  expect after(List.filled(80, Site { snow: 350, wind, summer: 90 })).form() == form
+  expect after(List.filled(9, sheltered)).form() == :seedling
+}
+
+test "in any weather, a living tree has a ring for each year" (years: List<Site>) {
+  tree = after(List.filled(20, sheltered) + years)
+  expect tree.age() == 20 + years.size or not tree.is_alive()
+}
