@@ -1,0 +1,68 @@
+import ./weather { usual }
+
+fn with_fences(fences: [(Spot, Fence)], weather: Weather = usual) -> List<Site> {
+  var obstacles = List.filled(spot_count, Obstacle {})
+  for (spot, fence) in fences {
+    edit obstacle = obstacles[spot.index()]
+    obstacle.fence = max(obstacle.fence, fence)
+  }
+
+  sites(obstacles, weather)
+}
+
+fn ribbon(step: Step, fence: Fence) -> List<(Spot, Fence)> {
+  List.filled_by(lanes, lane => (Spot { step, lane }, fence))
+}
+
+// Returns the sites in the middle lane, from step 29 to step 40.
+fn middle(found: [Site]) -> List<Site> {
+  List.filled_by(12, i => found[Spot { step: 29 + i, lane: 3 }.index()])
+}
+
+test "open ground is swept bare, and is windier and colder higher up" {
+  found = with_fences([])
+  expect found.all(site => site.snow == 0)
+  expect found.first() == Site { snow: 0, wind: 23, summer: 100 }
+  expect found.last() == Site { snow: 0, wind: 98, summer: 81 }
+}
+
+test "a low fence leaves a short drift in its lee, and doesn't calm the wind" {
+  found = with_fences([(Spot { step: 30, lane: 3 }, 450)])
+  expect middle(found).map(site => site.snow) == [0, 225, 300, 150, 0, 0, 0, 0, 0, 0, 0, 0]
+  expect found.map(site => site.wind) == with_fences([]).map(site => site.wind)
+}
+
+test "a tall ribbon has a glade behind it, and then calm ground with a little snow" {
+  behind = middle(with_fences(ribbon(30, 3000)))
+  expect behind[2..6].all(site => site.growing_days(80) == 0)
+  expect behind[8..11].all(site => site.snow > 80 and site.growing_days(80) > 20)
+  expect behind[8].wind < middle(with_fences([]))[8].wind * 2 / 3
+}
+
+test "a ribbon calms the wind more than a lone tree does" {
+  lone = middle(with_fences([(Spot { step: 30, lane: 3 }, 3000)]))
+  expect middle(with_fences(ribbon(30, 3000)))[8].wind < lone[8].wind * 2 / 3
+}
+
+test "the year's weather scales the snow and the wind" {
+  stormy = middle(with_fences(ribbon(30, 450), Weather { snowfall: 70, storminess: 180 }))[2]
+  expect middle(with_fences(ribbon(30, 450)))[2] == Site { snow: 300, wind: 69, summer: 90 }
+  expect stormy == Site { snow: 210, wind: 125, summer: 90 }
+}
+
+test "a mountain that's covered with the tallest trees still has some wind" (weather: Weather) {
+  found = sites(List.filled(spot_count, Obstacle { hollow: 300, fence: 3200 }), weather)
+  expect found.all(site => site.wind >= 5 and site.snow <= 2600)
+}
+
+test "a new fence takes snow from nowhere, and changes nothing upwind" (
+  fences: List<(Spot, Fence)>,
+  added: (Spot, Fence),
+  weather: Weather,
+) {
+  before = with_fences(fences, weather)
+  for index, site in with_fences(fences + [added], weather) {
+    expect site.snow >= before[index].snow
+    if Spot.at(index).step < added.0.step { expect site == before[index] }
+  }
+}
