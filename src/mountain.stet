@@ -10,7 +10,8 @@ pub const first_year = 2000
 
 // The old forest is grown from seed before play begins, so that its rings are real.
 const years_of_old_forest = 90
-const old_forest_steps = 5
+const old_forest_steps = 3
+const old_soil_steps = 13
 
 pub const rock_count = 18
 pub const rock_height = 450
@@ -19,8 +20,16 @@ const shortest_lifespan = 300
 const longest_lifespan = 500
 const years_as_snag = 40
 
+// Once a tree is this old, its fallen needles have made soil for some steps in its lee. Seeds only
+// take in soil, so each generation has to wait for the one before it.
+pub const soil_making_age = 30
+const soil_reach = 8
+
+// Cones only ripen in a summer this long, which seldom comes high up.
+const ripening_days = 112
+
 pub type Cover = open | rock | tree(Tree)
-pub data Plot { hollow: Hollow, cover: Cover = :open }
+pub data Plot { hollow: Hollow, has_soil: Bool, cover: Cover = :open }
 
 // `year` is the year that's about to begin, and `last_weather` is the one before's.
 pub type Mountain {
@@ -52,7 +61,9 @@ pub fn Mountain.new(seed: Int) -> Mountain {
 fn ground(edit rng: Rng) -> List<Plot> {
   var plots = List<Plot>()
   for index in 0..spot_count {
-    plots.push(Plot { hollow: rng.between(10, 50) + max(250 - 50 * Spot.at(index).step, 0) })
+    step = Spot.at(index).step
+    hollow = rng.between(10, 50) + max(250 - 50 * step, 0)
+    plots.push(Plot { hollow, has_soil: step < old_soil_steps + rng.below(2) })
   }
 
   scree = List.filled_by(spot_count - 8 * lanes, i => 8 * lanes + i)
@@ -61,12 +72,20 @@ fn ground(edit rng: Rng) -> List<Plot> {
 }
 
 fn Mountain.sow_old_forest(edit self, lane: spots.Lane) {
-  @sow(Spot { step: @rng.below(old_forest_steps - 1), lane })
+  @sow(Spot { step: @rng.below(old_forest_steps), lane })
 }
 
-// A seed that falls on anything but open ground is lost.
+// A seed that falls on anything but open soil is lost.
 fn Mountain.sow(edit self, spot: Spot) {
-  if @plot(spot).cover is :open { @sprout_at(spot) }
+  claim only_seedlings_are_new(old @plots, @plots)
+
+  if @plot(spot).has_soil and @plot(spot).cover is :open { @sprout_at(spot) }
+}
+
+spec fn only_seedlings_are_new(before: [Plot], after: [Plot]) -> Bool {
+  every i, was in before {
+    after[i].cover == was.cover or (was.cover is :open and after[i].cover is :tree(_))
+  }
 }
 
 fn Mountain.sprout_at(edit self, spot: Spot) {
@@ -107,6 +126,7 @@ pub fn Mountain.pass_year(edit self) {
   sites = @sites(@last_weather)
   for i, edit plot in @plots { plot.live_year(@year, sites[i]) }
   @year += 1
+  @spread()
 }
 
 spec fn has_one_more_ring(before: Plot, after: Plot) -> Bool {
@@ -125,4 +145,46 @@ fn Plot.live_year(edit self, year: Int, site: Site) {
   // A snag stands for about as long as it lived, up to a point, and then it rots away.
   years_dead = year - (tree.first_year + tree.age())
   if years_dead > min(tree.age(), years_as_snag) { @cover = :open }
+}
+
+fn Mountain.spread(edit self) {
+  claim only_seedlings_are_new(old @plots, @plots)
+
+  for index in 0..spot_count { @spread_from(Spot.at(index)) }
+}
+
+// A tree makes soil, and now and then another tree: a tall one by its cones, and a low one when a
+// creeping branch takes root.
+fn Mountain.spread_from(edit self, spot: Spot) {
+  claim only_seedlings_are_new(old @plots, @plots)
+
+  :tree(tree) = @plot(spot).cover else return
+  if not tree.is_alive() { return }
+  has_ripe_cones = tree.is_full_tree() and @last_weather.summer_at(spot.step) >= ripening_days
+  is_creeping = tree.is_creeping()
+
+  if tree.age() == soil_making_age { @make_soil(spot) }
+  if has_ripe_cones and @rng.below(4) == 0 {
+    if spot.moved(@rng.between(-2, 8), @rng.between(-2, 2)) is some(near) { @sow(near) }
+  }
+
+  if is_creeping and @rng.below(80) == 0 {
+    if spot.moved(1, @rng.between(-1, 1)) is some(near) { @sow(near) }
+  }
+}
+
+fn Mountain.make_soil(edit self, tree_spot: Spot) {
+  claim every i, was in old @plots { @plots[i].cover == was.cover }
+
+  for across in -3..=3 {
+    for uphill in -2..=soil_reach - across.abs() {
+      if tree_spot.moved(uphill, across) is some(spot) { @plots[spot.index()].has_soil = true }
+    }
+  }
+}
+
+// Returns the highest step that has any soil.
+pub fn Mountain.soil_line(self) -> Step {
+  index = @plots.find_last_where(plot => plot.has_soil) else panic("the foot always has soil")
+  Spot.at(index).step
 }

@@ -1,5 +1,5 @@
 // The life of a tree: a crown, and a ring for every year.
-import ./crown { Crown }
+import ./crown { Crown, longest_branch }
 import ./seasons { Days, Length, Site }
 
 // A tree this tall counts toward the tree line.
@@ -34,6 +34,11 @@ pub fn Tree.sprout(year: Int, lifespan: Size) -> Tree {
 pub fn Tree.is_alive(self) -> Bool { @death is none }
 pub fn Tree.age(self) -> Size { @rings.size }
 pub fn Tree.is_full_tree(self) -> Bool { @is_alive() and @crown.height >= full_tree_height }
+
+// Returns whether the tree is low, with a branch that has crept as far as one can.
+pub fn Tree.is_creeping(self) -> Bool {
+  @crown.height < 2 * flag_height and @crown.branches.any(branch => branch.length == longest_branch)
+}
 
 // Takes the tree through a winter and the summer after it.
 pub fn Tree.live_year(edit self, site: Site) {
