@@ -1,4 +1,6 @@
-// The whole mountain, and the passing of its years.
+// The whole mountain, and the passing of its years. What the player can do to it is in work.stet.
+part work
+
 import random { Rng }
 import ./drifts { Fence, Hollow, Obstacle }
 import ./seasons { Site }
@@ -7,6 +9,8 @@ import ./tree { Tree }
 import ./weather { Climate, Weather }
 
 pub const first_year = 2000
+pub const seeds_per_year = 3
+pub const rock_moves_per_year = 2
 
 // The old forest is grown from seed before play begins, so that its rings are real.
 const years_of_old_forest = 90
@@ -36,11 +40,22 @@ pub type Mountain {
   pub readonly year: Int,
   pub readonly plots: List<Plot>,
   pub readonly last_weather: Weather = weather.usual,
+  pub readonly seeds_left: Size = seeds_per_year,
+  pub readonly rock_moves_left: Size = rock_moves_per_year,
   climate: Climate = Climate.new(),
   rng: Rng,
 } where plots.size == spot_count
   // Every living tree has one ring for each year from its first until now.
   claim every plot in @plots { plot.has_rings_until(@year) }
+  // No rock appears or vanishes.
+  claim every method { rocks_in(@plots) == rocks_in(old @plots) }
+  // Only a new year brings more seeds and moves.
+  claim @seeds_left <= seeds_per_year and @rock_moves_left <= rock_moves_per_year
+  claim every method except [pass_year] {
+    @seeds_left <= old @seeds_left and @rock_moves_left <= old @rock_moves_left
+  }
+
+spec fn rocks_in(plots: [Plot]) -> Int { plots.count(plot => plot.cover is :rock) }
 
 spec fn Plot.has_rings_until(self, year: Int) -> Bool {
   if @cover is :tree(tree) and tree.is_alive() { tree.rings.size == year - tree.first_year }
@@ -89,6 +104,8 @@ spec fn only_seedlings_are_new(before: [Plot], after: [Plot]) -> Bool {
 }
 
 fn Mountain.sprout_at(edit self, spot: Spot) {
+  proved require @plot(spot).is_free()
+
   lifespan = @rng.between(shortest_lifespan, longest_lifespan)
   @plots[spot.index()].cover = :tree(Tree.sprout(@year, lifespan))
 }
@@ -96,6 +113,9 @@ fn Mountain.sprout_at(edit self, spot: Spot) {
 pub fn Mountain.plot(self, spot: Spot) -> read Plot { @plots[spot.index()] }
 
 pub fn Plot.has_living_tree(self) -> Bool { @cover is :tree(tree) and tree.is_alive() }
+
+// A seed or a rock can take the place of a dead tree.
+pub fn Plot.is_free(self) -> Bool { @cover is not :rock and not @has_living_tree() }
 
 fn Plot.fence(self) -> Fence {
   match @cover {
@@ -118,6 +138,7 @@ pub fn Mountain.tree_line(self) -> Step? {
 
 pub fn Mountain.pass_year(edit self) {
   claim @year == old @year + 1
+  claim @seeds_left == seeds_per_year and @rock_moves_left == rock_moves_per_year
 
   // Each tree that was alive is still there, with the rings that it had and one more.
   claim every i, plot in old @plots { has_one_more_ring(plot, @plots[i]) }
@@ -127,6 +148,8 @@ pub fn Mountain.pass_year(edit self) {
   for i, edit plot in @plots { plot.live_year(@year, sites[i]) }
   @year += 1
   @spread()
+  @seeds_left = seeds_per_year
+  @rock_moves_left = rock_moves_per_year
 }
 
 spec fn has_one_more_ring(before: Plot, after: Plot) -> Bool {

@@ -65,3 +65,67 @@ test "the old forest seeds itself" {
   for _ in 0..60 { mountain.pass_year() }
   expect mountain.trees().any(tree => tree.first_year > 2000 and tree.is_alive())
 }
+
+// This has soil up to step 9, a rock on step 5 and a seedling on step 6, both in lane 0.
+fn workplace() -> Mountain {
+  var plots = List.filled_by(spot_count, i => Plot { hollow: 10, has_soil: Spot.at(i).step < 10 })
+  plots[at(5).index()].cover = :rock
+  var mountain = Mountain { year: 2000, plots, rng: random.new(1) }
+  mountain.sow(at(6))
+  mountain
+}
+
+fn at(step: Step) -> Spot { Spot { step, lane: 0 } }
+
+test "there are three seeds a year, and they don't carry over" {
+  var mountain = workplace()
+  mountain.pass_year()
+  for step in 0..3 { mountain.plant(at(step)) }
+  expect mountain.plant(at(3)) fails :no_seeds
+  mountain.pass_year()
+  expect mountain.seeds_left == 3
+}
+
+test "a seed needs soil and room" {
+  var mountain = workplace()
+  expect mountain.plant(at(10)) fails :no_soil
+  expect mountain.plant(at(5)) fails :rock_in_the_way
+  expect mountain.plant(at(6)) fails :tree_in_the_way
+  expect mountain.seeds_left == 3
+}
+
+test "a rock can be moved twice a year, to anywhere that's free" {
+  var mountain = workplace()
+  expect mountain.move_rock(at(4), at(3)) fails :no_rock
+  expect mountain.move_rock(at(5), at(5)) fails :rock_in_the_way
+  expect mountain.move_rock(at(5), at(6)) fails :tree_in_the_way
+  mountain.move_rock(at(5), at(59))
+  mountain.move_rock(at(59), at(2))
+  expect mountain.move_rock(at(2), at(3)) fails :no_moves
+  expect mountain.plots.find_where(plot => plot.cover is :rock) == at(2).index()
+}
+
+test "a seedling lives in the lee of a rock, and dies without it" {
+  var mountain = workplace()
+  mountain.plant(at(7))
+  mountain.plant(at(4))
+  var robbed = copy mountain
+  robbed.move_rock(at(5), at(59))
+  for _ in 0..5 {
+    mountain.pass_year()
+    robbed.pass_year()
+  }
+
+  expect mountain.plot(at(7)).has_living_tree() and not mountain.plot(at(4)).has_living_tree()
+  expect not robbed.plot(at(7)).has_living_tree()
+}
+
+test "a seed or a rock can replace a snag" {
+  var mountain = workplace()
+  for step in [0, 1] { mountain.plant(at(step)) }
+  mountain.pass_year()
+  expect mountain.trees().count(tree => tree.form() is :snag) == 2
+  mountain.plant(at(0))
+  mountain.move_rock(at(5), at(1))
+  expect mountain.trees().all(tree => tree.is_alive())
+}

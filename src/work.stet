@@ -1,0 +1,64 @@
+// A year's work: planting seeds and moving rocks.
+part of mountain
+
+pub table Refusal | message: Str {
+  no_seeds        | "You have no seeds left this year."
+  no_moves        | "You can't move any more rocks this year."
+  no_soil         | "There's no soil here yet. It forms uphill of trees that have lived for 30 years."
+  no_rock         | "There's no rock here."
+  rock_in_the_way | "There's a rock in the way."
+  tree_in_the_way | "There's a living tree in the way."
+}
+
+pub fn Mountain.plant(edit self, spot: Spot) {
+  spec was = (old @plots)[spot.index()]
+  claim succeeds == (old @seeds_left > 0 and was.has_soil and was.is_free())
+  claim if fails { identical(self, old self) }
+  claim if succeeds {
+    @seeds_left == old @seeds_left - 1 and @plot(spot).has_living_tree()
+  }
+
+  claim keeps_living_trees(old @plots, @plots)
+
+  if @seeds_left == 0 { fail Refusal.no_seeds }
+  @plot(spot).check_free()
+  if not @plot(spot).has_soil { fail Refusal.no_soil }
+  @sprout_at(spot)
+  @seeds_left -= 1
+}
+
+// Fails unless there's a rock here that could be moved this year.
+pub fn Mountain.check_lift(self, spot: Spot) {
+  if @plot(spot).cover is not :rock { fail Refusal.no_rock }
+  if @rock_moves_left == 0 { fail Refusal.no_moves }
+}
+
+pub fn Mountain.move_rock(edit self, from: Spot, to: Spot) {
+  spec was_rock = (old @plots)[from.index()].cover is :rock
+  claim succeeds == (old @rock_moves_left > 0 and was_rock and (old @plots)[to.index()].is_free())
+  claim if fails { identical(self, old self) }
+  claim if succeeds {
+    @rock_moves_left == old @rock_moves_left - 1
+      and @plot(from).cover is :open
+      and @plot(to).cover is :rock
+  }
+
+  claim keeps_living_trees(old @plots, @plots)
+
+  @check_lift(from)
+  @plot(to).check_free()
+  @plots[from.index()].cover = :open
+  @plots[to.index()].cover = :rock
+  @rock_moves_left -= 1
+}
+
+fn Plot.check_free(self) {
+  if @cover is :rock { fail Refusal.rock_in_the_way }
+  if @has_living_tree() { fail Refusal.tree_in_the_way }
+}
+
+spec fn keeps_living_trees(before: [Plot], after: [Plot]) -> Bool {
+  every i, plot in before {
+    if plot.cover is :tree(tree) and tree.death is none { after[i] == plot }
+  }
+}
