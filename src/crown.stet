@@ -3,7 +3,7 @@
 import ./seasons { Facing, Length, Site }
 
 const max_height = 3200
-const sprout_height = 80
+pub const sprout_height = 80
 const sprout_branch = 30
 
 // Branches grow in pairs, one on each side, and each pair is a whorl.

@@ -21,7 +21,7 @@ const drift_taper = 150
 // Calm is the share of the wind that's blocked, in thousandths.
 const calm_from_valley = 600
 const greatest_calm = 850
-const percent_of_calm_kept = 95
+const percent_of_calm_kept = 96
 
 // The wind rides over anything lower than this, so rocks and mats catch snow but don't calm it.
 const lowest_windbreak = 500
@@ -78,7 +78,7 @@ fn leaving(wake: Wake, fence: Fence, caught: Size) -> Wake {
   drift = max(wake.drift, own_drift) + min(wake.drift, own_drift) / 4
 
   windbreak = max(fence - max(caught, lowest_windbreak), 0)
-  calm = wake.calm + (greatest_calm - wake.calm) * windbreak / 2700
+  calm = wake.calm + (greatest_calm - wake.calm) * windbreak / 2200
   Wake { drift: min(drift, deepest_drift), calm }
 }
 

@@ -23,7 +23,7 @@ test "open ground is swept bare, and is windier and colder higher up" {
   found = with_fences([])
   expect found.all(site => site.snow == 0)
   expect found.first() == Site { snow: 0, wind: 23, summer: 100 }
-  expect found.last() == Site { snow: 0, wind: 98, summer: 81 }
+  expect found.last() == Site { snow: 0, wind: 95, summer: 81 }
 }
 
 test "a low fence leaves a short drift in its lee, and doesn't calm the wind" {
@@ -46,8 +46,8 @@ test "a ribbon calms the wind more than a lone tree does" {
 
 test "the year's weather scales the snow and the wind" {
   stormy = middle(with_fences(ribbon(30, 450), Weather { snowfall: 70, storminess: 180 }))[2]
-  expect middle(with_fences(ribbon(30, 450)))[2] == Site { snow: 300, wind: 69, summer: 90 }
-  expect stormy == Site { snow: 210, wind: 125, summer: 90 }
+  expect middle(with_fences(ribbon(30, 450)))[2] == Site { snow: 300, wind: 65, summer: 90 }
+  expect stormy == Site { snow: 210, wind: 118, summer: 90 }
 }
 
 test "a mountain that's covered with the tallest trees still has some wind" (weather: Weather) {

@@ -4,7 +4,7 @@ part work
 import random { Rng }
 import ./drifts { Fence, Hollow, Obstacle }
 import ./seasons { Site }
-import ./spots { Spot, Step, lanes, spot_count, steps }
+import ./spots { Spot, Step, lanes, spot_count, summit }
 import ./tree { Tree }
 import ./weather { Climate, Weather }
 
@@ -135,6 +135,8 @@ pub fn Mountain.tree_line(self) -> Step? {
   index = try @plots.find_last_where(plot => plot.cover is :tree(tree) and tree.is_full_tree())
   Spot.at(index).step
 }
+
+pub fn Mountain.is_summit_forested(self) -> Bool { @tree_line() is some(step) and step >= summit }
 
 pub fn Mountain.pass_year(edit self) {
   claim @year == old @year + 1

@@ -12,7 +12,14 @@ const seedling_years = 10
 pub data Ring { year: Int, width: Size, snow: Length, days_uncovered: Days, percent_scoured: Size }
 
 pub type Death = scoured | smothered | old_age
-pub type Form = seedling | mat | flag | upright | snag
+
+pub table Form | title: Str {
+  seedling     | "Seedling"
+  mat          | "Mat"
+  flag         | "Flag tree"
+  upright      | "Upright tree"
+  snag         | "Dead tree"
+}
 
 pub type Tree {
   pub readonly first_year: Int,

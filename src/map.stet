@@ -1,0 +1,131 @@
+// The whole mountain from above, with a cell for each spot, and a key to it.
+import extra/tui { Color, Frame, Style }
+import ./mountain { Mountain, Plot }
+import ./prospects { Prospect, prospect }
+import ./seasons { Site }
+import ./spots { Spot, steps, summit }
+import ./tree { Form }
+
+const key_width = 20
+pub const least_width = steps + key_width
+
+// A mark shows in shape as well as in color, for terminals that have no colors.
+data Mark { glyph: Str, color: Color }
+data Ground { mark: Mark, background: Color }
+
+table tree_mark(form: Form) -> Mark {
+  :seedling => Mark { glyph: ",", color: :rgb(20, 130, 20) }
+  :mat      => Mark { glyph: "▂", color: :rgb(50, 120, 50) }
+  :flag     => Mark { glyph: "Γ", color: :rgb(20, 100, 50) }
+  :upright  => Mark { glyph: "▲", color: :rgb(10, 80, 50) }
+  :snag     => Mark { glyph: "†", color: :rgb(140, 120, 105) }
+}
+
+const rock_mark = Mark { glyph: "●", color: :rgb(30, 28, 36) }
+
+fn ground(has_soil: Bool, outlook: Prospect) -> Ground {
+  match outlook {
+    :exposed if has_soil => Ground {
+      mark: Mark { glyph: "_", color: :rgb(120, 92, 58) },
+      background: :rgb(142, 112, 74),
+    }
+    :exposed => Ground {
+      mark: Mark { glyph: " ", color: :rgb(104, 102, 110) },
+      background: :rgb(104, 102, 110),
+    }
+    :sheltered if has_soil => Ground {
+      mark: Mark { glyph: "·", color: :rgb(70, 140, 80) },
+      background: :rgb(170, 220, 160),
+    }
+    :sheltered => Ground {
+      mark: Mark { glyph: " ", color: :rgb(160, 164, 176) },
+      background: :rgb(160, 164, 176),
+    }
+    :late => Ground {
+      mark: Mark { glyph: "~", color: :rgb(160, 188, 204) },
+      background: :rgb(198, 222, 226),
+    }
+    :buried => Ground {
+      mark: Mark { glyph: "≈", color: :rgb(198, 210, 232) },
+      background: :rgb(236, 242, 252),
+    }
+  }
+}
+
+const cursor_style = Style { color: :rgb(255, 200, 40), background: :rgb(0, 0, 0), reverse: true }
+
+// `sites` has each spot's conditions in a usual year.
+pub fn draw(edit frame: Frame, mountain: Mountain, sites: [Site], cursor: Spot) {
+  cell_width = max((frame.columns - key_width) / steps, 1)
+  left = max((frame.columns - key_width - steps * cell_width) / 2, 0)
+  for index, plot in mountain.plots {
+    spot = Spot.at(index)
+    under = ground(plot.has_soil, prospect(sites[index]))
+    cover = cover_mark(plot)
+    column = left + spot.step * cell_width
+    if spot == cursor {
+      frame.put(column, spot.lane, (cover?.glyph else "+").pad_end(cell_width), cursor_style)
+    } else {
+      mark = cover
+        else if spot.step >= summit and not plot.has_soil { summit_mark } else { under.mark }
+      style = Style { color: mark.color, background: under.background, bold: cover is not none }
+      frame.put(column, spot.lane, mark.glyph + " ".repeat(cell_width - 1), style)
+    }
+  }
+
+  draw_key(edit frame, left + steps * cell_width + 1)
+}
+
+const summit_mark = Mark { glyph: "^", color: :rgb(190, 180, 150) }
+
+fn cover_mark(plot: Plot) -> Mark? {
+  match plot.cover {
+    :open => none
+    :rock => rock_mark
+    :tree(tree) => tree_mark(tree.form())
+  }
+}
+
+fn draw_key(edit frame: Frame, left: Int) {
+  snow = ground(true, :late).background
+  for row, form in Form.all {
+    draw_key_entry(
+      edit frame,
+      left,
+      row,
+      Ground { mark: tree_mark(form), background: snow },
+      form.name,
+    )
+  }
+
+  draw_key_entry(
+    edit frame,
+    left,
+    Form.all.size,
+    Ground { mark: rock_mark, background: snow },
+    "rock",
+  )
+  scree = ground(false, :exposed)
+  for row, outlook in Prospect.all {
+    draw_key_entry(edit frame, left + 11, row, ground(true, outlook), outlook.label)
+  }
+
+  draw_key_entry(edit frame, left + 11, Prospect.all.size, scree, "scree")
+  draw_key_entry(
+    edit frame,
+    left + 11,
+    Prospect.all.size + 1,
+    Ground { ..scree, mark: summit_mark },
+    "summit",
+  )
+  frame.put(left, Form.all.size + 1, "wind → uphill →", Style { dim: true })
+}
+
+fn draw_key_entry(edit frame: Frame, column: Int, row: Int, sample: Ground, name: Str) {
+  frame.put(column, row, sample.mark.glyph, Style {
+    color: sample.mark.color,
+    background: sample.background,
+  })
+
+  frame.put(column + 2, row, name, Style { dim: true })
+}

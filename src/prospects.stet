@@ -1,0 +1,32 @@
+// The advice that the map gives: how a seed would fare at a spot.
+import ./crown { sprout_height }
+import ./seasons { Site }
+
+pub table Prospect | label: Str | advice: Str {
+  exposed          | "bare"     | "There's too little snow here. The wind would scour a seedling."
+  sheltered        | "good"     | "A seedling would have both shelter and summer here. Press p to plant."
+  late             | "late"     | "The drift here melts late, so a seedling would struggle."
+  buried           | "buried"   | "The drift here lasts so long that a seedling would have no summer."
+}
+
+// A lean winter has 70% of the usual snow, and that still has to cover a sprout.
+const least_snow = (sprout_height * 100).ceil_div(70)
+const fewest_good_days = 20
+
+// Takes the conditions in a usual year.
+pub fn prospect(site: Site) -> Prospect {
+  if site.snow < least_snow { return :exposed }
+  match site.growing_days(sprout_height) {
+    0 => :buried
+    days if days < fewest_good_days => :late
+    else => :sheltered
+  }
+}
+
+test prospect {
+  Site { snow: 114, wind: 50, summer: 90 } => :exposed
+  Site { snow: 115, wind: 50, summer: 90 } => :sheltered
+  Site { snow: 571, wind: 50, summer: 90 } => :sheltered
+  Site { snow: 572, wind: 50, summer: 90 } => :late
+  Site { snow: 800, wind: 50, summer: 90 } => :buried
+}
