@@ -1,12 +1,15 @@
 // A game in progress, and what the player can do in it. This knows nothing about the screen.
 import ./mountain { Mountain, Plot }
-import ./seasons { Site }
+import ./prospects { prospect }
 import ./spots { Spot, altitude, lanes, steps }
 import ./weather { Weather }
+
+pub type Season = winter | summer
 
 // `lifted` is a rock that the player has chosen to move. It stays where it is until they set it
 // down, so it can't be lost. `notice` says what has just happened.
 pub type App {
+  pub readonly season: Season = :winter,
   pub readonly mountain: Mountain,
   pub readonly cursor: Spot,
   pub readonly lifted: Spot? = none,
@@ -16,7 +19,18 @@ pub type App {
 
 pub fn App.new(seed: Int) -> App {
   mountain = Mountain.new(seed)
-  App { cursor: Spot { step: mountain.soil_line() - 1, lane: lanes / 2 }, mountain }
+  App { cursor: first_seed_bed(mountain), mountain }
+}
+
+// Returns the highest spot where a seed would do well, or else the top of the soil.
+fn first_seed_bed(mountain: Mountain) -> Spot {
+  sites = mountain.sites(weather.usual)
+  for index, plot in reverse mountain.plots {
+    is_good = plot.has_soil and plot.is_free() and prospect(sites[index]) is :sheltered
+    if is_good { return Spot.at(index) }
+  }
+
+  Spot { step: mountain.soil_line(), lane: lanes / 2 }
 }
 
 pub fn App.plot(self) -> read Plot { @mountain.plot(@cursor) }
@@ -38,6 +52,10 @@ pub fn App.move_cursor(edit self, uphill: Int, across: Int) {
   }
 
   @notice = ""
+}
+
+pub fn App.turn_season(edit self) {
+  @season = if @season is :winter { :summer } else { :winter }
 }
 
 pub fn App.plant(edit self) {

@@ -18,6 +18,9 @@ pub const longest_branch = 1000
 // that last winter took from it.
 pub data Branch { height: Length, facing: Facing, length: Length = 0, lost: Length = 0 }
 
+// Whorls are numbered from the ground up.
+pub fn Branch.whorl(self) -> Size { @height / whorl_spacing }
+
 pub type Crown { pub readonly height: Length, pub readonly branches: List<Branch> }
   // No branch hangs in the air above the trunk.
   claim every branch in @branches { branch.height <= @height or branch.length == 0 }

@@ -39,6 +39,9 @@ pub fn Site.scour(self, height: Length, facing: Facing) -> Size {
   (@wind * facing.brunt * (exposure + surface_blast)).ceil_div(toughness)
 }
 
+// Returns the snow that's left on this day of the summer.
+pub fn Site.snow_on(self, day: Days) -> Length { max(@snow - day * melt_per_day, 0) }
+
 // Returns the days of summer that are left once the snow has melted down to this height.
 pub fn Site.days_uncovered(self, height: Length) -> Days {
   claim result <= @summer

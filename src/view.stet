@@ -4,6 +4,7 @@ import extra/tui { Run, Style }
 import ./app { App }
 import ./map
 import ./mountain { Mountain, Plot, rock_moves_per_year, seeds_per_year }
+import ./profile
 import ./prospects { prospect }
 import ./seasons { Site }
 import ./spots { altitude, lanes }
@@ -23,7 +24,7 @@ pub fn show(edit app: App) {
 fn show_slope(app: App, shown: Mountain) {
   sites = shown.sites(weather.usual)
   header(app)
-  ui.spacer()
+  ui.canvas((edit frame) => profile.draw(edit frame, shown, sites, app.cursor, app.season))
   ui.canvas(height: :fixed(lanes), (edit frame) => map.draw(edit frame, shown, sites, app.cursor))
   ui.label(describe_spot(shown.plot(app.cursor), sites[app.cursor.index()]))
   ui.label(
@@ -117,5 +118,6 @@ fn handle_slope_keys(edit app: App) {
   if ui.is_pressed(:escape) { app.put_rock_back() }
   if ui.is_pressed(:char(' ')) { app.pass_years(1) }
   if ui.is_pressed(:char('d')) { app.pass_years(10) }
+  if ui.is_pressed(:char('s')) { app.turn_season() }
   if ui.is_pressed(:char('q')) { ui.quit() }
 }

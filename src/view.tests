@@ -66,3 +66,16 @@ test "space passes a year, and d passes ten" {
   expect game.press(" ").contains("Year 2001")
   expect game.press("d").contains("Year 2011")
 }
+
+test "s turns the picture to summer and back, and no time passes" {
+  var game = Game.new()
+  winter = game.press("")
+  summer = game.press("s")
+  expect summer != winter and summer.contains("Year 2000")
+  expect game.press("s") == winter
+}
+
+test "a screen of any size can be drawn, at either end of the mountain" (columns: u8, rows: u8) {
+  var game = Game.new((Int(columns), Int(rows) / 3))
+  for keys in ["HHHH", "sLLLLLLLL"] { _ = game.press(keys) }
+}
