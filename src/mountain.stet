@@ -24,10 +24,14 @@ const shortest_lifespan = 300
 const longest_lifespan = 500
 const years_as_snag = 40
 
-// Once a tree is this old, its fallen needles have made soil for some steps in its lee. Seeds only
-// take in soil, so each generation has to wait for the one before it.
-pub const soil_making_age = 30
-const soil_reach = 8
+// At these ages, a tree's fallen needles have made soil for this many steps in its lee. Seeds only
+// take in soil, so each generation has to wait for the one before it. The second reach is past the
+// end of the longest glade, so that a ribbon can't bury all the soil above it for good.
+table soil_reach(age: Size) -> Int? {
+  30   => 8
+  70   => 12
+  else => none
+}
 
 // Cones only ripen in a summer this long, which seldom comes high up.
 const ripening_days = 112
@@ -188,7 +192,7 @@ fn Mountain.spread_from(edit self, spot: Spot) {
   has_ripe_cones = tree.is_full_tree() and @last_weather.summer_at(spot.step) >= ripening_days
   is_creeping = tree.is_creeping()
 
-  if tree.age() == soil_making_age { @make_soil(spot) }
+  if soil_reach(tree.age()) is some(reach) { @make_soil(spot, reach) }
   if has_ripe_cones and @rng.below(4) == 0 {
     if spot.moved(@rng.between(-2, 8), @rng.between(-2, 2)) is some(near) { @sow(near) }
   }
@@ -198,11 +202,11 @@ fn Mountain.spread_from(edit self, spot: Spot) {
   }
 }
 
-fn Mountain.make_soil(edit self, tree_spot: Spot) {
+fn Mountain.make_soil(edit self, tree_spot: Spot, reach: Int) {
   claim every i, was in old @plots { @plots[i].cover == was.cover }
 
   for across in -3..=3 {
-    for uphill in -2..=soil_reach - across.abs() {
+    for uphill in -2..=reach - across.abs() {
       if tree_spot.moved(uphill, across) is some(spot) { @plots[spot.index()].has_soil = true }
     }
   }

@@ -53,6 +53,20 @@ test "a tree makes soil in its lee in its thirtieth year" {
   expect not mountain.plot(Spot { step: 17, lane: 3 }).has_soil
 }
 
+test "an old ribbon has soil beyond the glade that it buries" {
+  var mountain = with_one_seedling(Spot { step: 2, lane: 3 })
+  for lane in 0..lanes {
+    mountain.plots[Spot { step: 2, lane }.index()].hollow = 300
+    if lane != 3 { mountain.sprout_at(Spot { step: 2, lane }) }
+  }
+
+  for _ in 0..70 { mountain.pass_year() }
+  beyond = Spot { step: 14, lane: 3 }
+  sites = mountain.sites(weather.usual)
+  expect sites[Spot { step: 3, lane: 3 }.index()].growing_days(80) == 0
+  expect mountain.plot(beyond).has_soil and sites[beyond.index()].growing_days(80) > 20
+}
+
 test "a mat creeps uphill by rooting its branches" {
   var mountain = with_one_seedling(Spot { step: 45, lane: 3 })
   for _ in 0..280 { mountain.pass_year() }
