@@ -82,19 +82,20 @@ pub fn Crown.grow(edit self, site: Site) {
   // A leader that had a summer does grow, until the tree is as tall as it can be.
   claim if site.growing_days(old @height) > 0 and old @height < max_height { @height > old @height }
 
-  height = lengthened(@height, site.growing_days(@height) * 6 / 5, max_height)
+  height = lengthened(@height, site.growing_days(@height) * 4 / 5, max_height)
   self = Crown { height, branches: @branches.map(branch => branch.after_summer(site, height)) }
 }
 
 fn Branch.after_summer(self, site: Site, tree_height: Length) -> Branch {
   if @height > tree_height { return self }
-  growth = site.growing_days(@height) * 2 / 3
+  growth = site.growing_days(@height) / 2
   Branch { ..self, length: lengthened(@length, growth, @full_length(tree_height)) }
 }
 
 // Branches are longer the farther they are below the tip, which makes a sheltered tree a cone.
+// They stream out farther in the lee.
 fn Branch.full_length(self, tree_height: Length) -> Int {
-  in_cone = 150 + (tree_height - @height) / 4
+  in_cone = (if @facing is :lee { 350 } else { 150 }) + (tree_height - @height) / 5
   if @height >= creeping_height { return in_cone }
   max(in_cone, if @facing is :lee { longest_branch } else { longest_branch / 2 })
 }

@@ -15,4 +15,8 @@ fn outline(wind: Int) -> List<Text> {
   frame.text().lines().map(line => line.trim_end())
 }
 
-test "a mat is long and low" { expect outline(100) == ["", "", "    ▄", " ▄▄▄▄▄▄▄▄▄"] }
+test "a mat is long and low" { expect outline(100) == ["", "", "    ▄▄▄", " ▄▄▄▄▄▄▄▄▄"] }
+
+test "a flag points downwind from a bare trunk, above its skirt" {
+  expect outline(50) == ["", "    ▄▄▄", "    ▄▄▄", " ▄▄▄▄▄▄▄▄▄"]
+}

@@ -28,8 +28,8 @@ const years_as_snag = 40
 // take in soil, so each generation has to wait for the one before it. The second reach is past the
 // end of the longest glade, so that a ribbon can't bury all the soil above it for good.
 table soil_reach(age: Size) -> Int? {
-  30   => 8
-  70   => 12
+  30   => 9
+  70   => 13
   else => none
 }
 

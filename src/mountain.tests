@@ -47,9 +47,9 @@ test "a tree makes soil in its lee in its thirtieth year" {
   for _ in 0..29 { mountain.pass_year() }
   expect mountain.soil_line() == 20
   mountain.pass_year()
-  expect mountain.soil_line() == 28
-  expect mountain.plot(Spot { step: 25, lane: 0 }).has_soil
-  expect not mountain.plot(Spot { step: 26, lane: 0 }).has_soil
+  expect mountain.soil_line() == 29
+  expect mountain.plot(Spot { step: 26, lane: 0 }).has_soil
+  expect not mountain.plot(Spot { step: 27, lane: 0 }).has_soil
   expect not mountain.plot(Spot { step: 17, lane: 3 }).has_soil
 }
 

@@ -23,7 +23,7 @@ fn seed_beds(mountain: Mountain, wanted: Prospect) -> List<Spot> {
 fn shelter_bare_soil(edit mountain: Mountain) {
   lowest = Spot.at(mountain.plots.find_where(plot => plot.cover is :rock) else panic("no rocks"))
   if lowest.step > mountain.soil_line() - 8 { return }
-  windward = seed_beds(mountain, :exposed).filter_map(spot => spot.moved(-2, 0))
+  windward = seed_beds(mountain, :exposed).filter_map(spot => spot.moved(-1, 0))
   to = windward.first_where(spot => mountain.plot(spot).is_free()) else return
   mountain.move_rock(lowest, to)
 }

@@ -15,12 +15,12 @@ pub data Site { snow: Length, wind: Wind, summer: Days }
 pub table Facing | brunt: Int {
   windward       | 260
   leader         | 70
-  lee            | 60
+  lee            | 36
 }
 
 // The wind is already strong at the surface of the snow, as if a shoot stuck out by this much more.
 const surface_blast = 300
-const toughness = 50_000
+const toughness = 75_000
 
 const melt_per_day = 12
 

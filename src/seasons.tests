@@ -2,14 +2,14 @@ const drift = Site { snow: 600, wind: 100, summer: 100 }
 
 test "a shoot that's level with the snow is safe, and one just above it isn't" {
   expect drift.scour(600, :windward) == 0
-  expect drift.scour(601, :windward) == 157
+  expect drift.scour(601, :windward) == 105
   expect Site { ..drift, wind: 1 }.scour(601, :lee) == 1
 }
 
 test "the windward side suffers most, and more the higher it is" {
-  expect drift.scour(800, :lee) == 60
-  expect drift.scour(800, :windward) == 260
-  expect drift.scour(1300, :windward) == 520
+  expect drift.scour(800, :lee) == 24
+  expect drift.scour(800, :windward) == 174
+  expect drift.scour(1300, :windward) == 347
 }
 
 test "a drift uncovers the top of a tree before its foot" {

@@ -4,7 +4,7 @@ import ./seasons { Days, Length, Site }
 
 // A tree this tall counts toward the tree line.
 pub const full_tree_height = 2000
-const flag_height = 700
+const flag_height = 1000
 const seedling_years = 10
 
 // The record of one year. `width` is in hundredths of a millimeter, `days_uncovered` is for the
@@ -42,9 +42,9 @@ pub fn Tree.is_alive(self) -> Bool { @death is none }
 pub fn Tree.age(self) -> Size { @rings.size }
 pub fn Tree.is_full_tree(self) -> Bool { @is_alive() and @crown.height >= full_tree_height }
 
-// Returns whether the tree is low, with a branch that has crept as far as one can.
+// Returns whether the tree is stunted, with a branch that has crept as far as one can.
 pub fn Tree.is_creeping(self) -> Bool {
-  @crown.height < 2 * flag_height and @crown.branches.any(branch => branch.length == longest_branch)
+  not @is_full_tree() and @crown.branches.any(branch => branch.length == longest_branch)
 }
 
 // Takes the tree through a winter and the summer after it.
@@ -69,7 +69,7 @@ fn ring_for(year: Int, crown: Crown, foliage_in_autumn: Int, site: Site) -> Ring
   lost = foliage_in_autumn - crown.foliage()
   Ring {
     year,
-    width: max(3 * food - 400 * lost, 0) / foliage_in_autumn,
+    width: max(3 * food - 700 * lost, 0) / foliage_in_autumn,
     snow: site.snow,
     days_uncovered: site.days_uncovered(crown.height),
     percent_scoured: (100 * lost).ceil_div(foliage_in_autumn),

@@ -32,7 +32,7 @@ test "a gale leaves a narrow ring" {
   expect gale.percent_scoured > calm.percent_scoured
 
   // The branches under the snow go on feeding the trunk, so it still grows a little.
-  expect (calm.width, gale.width) == (130, 84)
+  expect (calm.width, gale.width) == (142, 102)
 }
 
 test "a seedling dies on bare ground, and under a drift that outlasts two summers" {
