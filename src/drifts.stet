@@ -10,7 +10,7 @@ import ./weather { Weather }
 
 // `hollow` is the snow that the ground would hold by itself. `fence` is the height of what stands
 // on it, as if that were solid.
-pub data Obstacle { hollow: Hollow = 0, fence: Fence = 0 }
+pub data Obstacle { hollow: Hollow = 0, fence: Fence = 0, is_rock: Bool = false }
 
 pub type Hollow = Int where 0 <= it <= 300
 pub type Fence = Int where 0 <= it <= 3200
@@ -25,6 +25,9 @@ const percent_of_calm_kept = 96
 
 // The wind rides over anything lower than this, so rocks and mats catch snow but don't calm it.
 const lowest_windbreak = 500
+
+// A rock soaks up the sun, and brings the thaw forward by this much on the spots around it.
+const days_beside_rock = 10
 
 // What the air in one lane carries on to the next step.
 data Wake { drift: Size = 0, calm: Size = calm_from_valley }
@@ -47,7 +50,7 @@ pub fn sites(obstacles: [Obstacle], weather: Weather) -> List<Site> {
       found.push(Site {
         snow: (obstacle.hollow + caught) * weather.snowfall / 100,
         wind: wind_at(step, wake.calm, weather),
-        summer: weather.summer_at(step),
+        summer: weather.summer_at(step) + days_from_rocks(obstacles, Spot { step, lane }),
       })
 
       next_wakes.push(leaving(wake, obstacle.fence, caught))
@@ -57,6 +60,18 @@ pub fn sites(obstacles: [Obstacle], weather: Weather) -> List<Site> {
   }
 
   found
+}
+
+fn days_from_rocks(obstacles: [Obstacle], spot: Spot) -> Size {
+  for uphill in -1..=1 {
+    for across in -1..=1 {
+      if spot.moved(uphill, across) is some(near) and obstacles[near.index()].is_rock {
+        return days_beside_rock
+      }
+    }
+  }
+
+  0
 }
 
 // Over one step a wake fades, and spreads to the lanes beside it.

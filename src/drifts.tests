@@ -32,6 +32,12 @@ test "a low fence leaves a short drift in its lee, and doesn't calm the wind" {
   expect found.map(site => site.wind) == with_fences([]).map(site => site.wind)
 }
 
+test "a rock lengthens the summer of the spots that touch it" {
+  var obstacles = List.filled(spot_count, Obstacle {})
+  obstacles[Spot { step: 31, lane: 2 }.index()].is_rock = true
+  expect middle(sites(obstacles, usual))[..5].map(site => site.summer) == [91, 100, 100, 100, 89]
+}
+
 test "a tall ribbon has a glade behind it, and then calm ground with a little snow" {
   behind = middle(with_fences(ribbon(30, 3000)))
   expect behind[2..6].all(site => site.growing_days(80) == 0)

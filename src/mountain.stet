@@ -131,7 +131,13 @@ fn Plot.fence(self) -> Fence {
 
 // Returns what each spot would have in this weather, with everything standing as it does now.
 pub fn Mountain.sites(self, weather: Weather) -> List<Site> {
-  drifts.sites(@plots.map(plot => Obstacle { hollow: plot.hollow, fence: plot.fence() }), weather)
+  obstacles = @plots.map(plot => Obstacle {
+    hollow: plot.hollow,
+    fence: plot.fence(),
+    is_rock: plot.cover is :rock,
+  })
+
+  drifts.sites(obstacles, weather)
 }
 
 // Returns the highest step that has a full tree on it.

@@ -85,7 +85,7 @@ fn hint(app: App, site: Site) -> Text {
   }
 
   match app.plot().cover {
-    :rock => "A rock catches snow in its lee, on the uphill side. Press m to move it."
+    :rock => "A rock catches snow on its uphill side, and warms what's beside it. m moves it."
     :tree(tree) if tree.is_alive() => ""
     _ if not app.plot().has_soil => "Nothing can be planted here until older trees have made soil."
     else => prospect(site).advice
