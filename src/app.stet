@@ -4,11 +4,15 @@ import ./prospects { prospect }
 import ./spots { Spot, altitude, lanes, steps }
 import ./weather { Weather }
 
+// `rings` shows the tree under the cursor, with the ring at this position chosen.
+pub type Screen = slope | rings(Size)
+
 pub type Season = winter | summer
 
 // `lifted` is a rock that the player has chosen to move. It stays where it is until they set it
 // down, so it can't be lost. `notice` says what has just happened.
 pub type App {
+  pub readonly screen: Screen = :slope,
   pub readonly season: Season = :winter,
   pub readonly mountain: Mountain,
   pub readonly cursor: Spot,
@@ -91,6 +95,28 @@ fn App.set_rock(edit self, from: Spot) {
 pub fn App.put_rock_back(edit self) {
   if @lifted.take() is not none { @notice = "You leave the rock where it was." }
 }
+
+pub fn App.open_rings(edit self) {
+  :tree(tree) = @plot().cover else {
+    @notice = "There's no trunk here."
+    return
+  }
+
+  if tree.age() == 0 {
+    @notice = "This seedling hasn't lived a year yet, so it has no rings."
+  } else {
+    @screen = :rings(tree.age() - 1)
+  }
+}
+
+// Chooses a later or an earlier ring, and stops at the bark and the pith.
+pub fn App.move_through_rings(edit self, years: Int) {
+  if @screen is :rings(chosen) and @plot().cover is :tree(tree) {
+    @screen = :rings(max(min(chosen + years, tree.age() - 1), 0))
+  }
+}
+
+pub fn App.return_to_slope(edit self) { @screen = :slope }
 
 pub fn App.pass_years(edit self, years: Size) {
   line_before = @mountain.tree_line()

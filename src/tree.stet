@@ -11,7 +11,11 @@ const seedling_years = 10
 // tip of the tree, and `percent_scoured` is the share of its branches that the winter took.
 pub data Ring { year: Int, width: Size, snow: Length, days_uncovered: Days, percent_scoured: Size }
 
-pub type Death = scoured | smothered | old_age
+pub table Death | epitaph: Str {
+  scoured       | "killed by the wind"
+  smothered     | "starved of summer"
+  old_age       | "died of old age"
+}
 
 pub table Form | title: Str {
   seedling     | "Seedling"

@@ -6,9 +6,11 @@ import ./map
 import ./mountain { Mountain, Plot, rock_moves_per_year, seeds_per_year }
 import ./profile
 import ./prospects { prospect }
+import ./rings
 import ./seasons { Site }
 import ./spots { altitude, lanes }
-import ./units { meters }
+import ./tree { Ring, Tree }
+import ./units { hundredths, meters }
 import ./weather
 
 const stride = 8
@@ -16,8 +18,22 @@ const accent = Style { color: :yellow, bold: true }
 
 // This runs again after every key or timer, so the state only changes inside a handler.
 pub fn show(edit app: App) {
-  if app.preview() is some(moved) { show_slope(app, moved) } else { show_slope(app, app.mountain) }
-  handle_slope_keys(edit app)
+  match app.screen {
+    :slope => {
+      if app.preview() is some(moved) {
+        show_slope(app, moved)
+      } else {
+        show_slope(app, app.mountain)
+      }
+
+      handle_slope_keys(edit app)
+    }
+    :rings(chosen) => {
+      :tree(tree) = app.plot().cover else panic("rings are only opened on a tree")
+      show_rings(tree, chosen)
+      handle_ring_keys(edit app)
+    }
+  }
 }
 
 // `shown` is the mountain to draw, which has the lifted rock under the cursor.
@@ -72,11 +88,14 @@ fn describe_spot(plot: Plot, site: Site) -> Text {
   cover: Text = match plot.cover {
     :open => if plot.has_soil { "Soil" } else { "Scree" }
     :rock => "Rock"
-    :tree(tree) =>
-      "{tree.form().title}, {meters(tree.crown.height)}, {tree.age().with_noun("ring", "rings")}"
+    :tree(tree) => describe_tree(tree)
   }
 
   "{cover}. Usually {meters(site.snow)} of snow, wind {site.wind}, {site.days_uncovered(0)} days thawed."
+}
+
+fn describe_tree(tree: Tree) -> Text {
+  "{tree.form().title}, {meters(tree.crown.height)}, {tree.age().with_noun("ring", "rings")}"
 }
 
 fn hint(app: App, site: Site) -> Text {
@@ -86,7 +105,7 @@ fn hint(app: App, site: Site) -> Text {
 
   match app.plot().cover {
     :rock => "A rock catches snow on its uphill side, and warms what's beside it. m moves it."
-    :tree(tree) if tree.is_alive() => ""
+    :tree(_) => "Press Enter to see this trunk's rings."
     _ if not app.plot().has_soil => "Nothing can be planted here until older trees have made soil."
     else => prospect(site).advice
   }
@@ -118,6 +137,45 @@ fn handle_slope_keys(edit app: App) {
   if ui.is_pressed(:escape) { app.put_rock_back() }
   if ui.is_pressed(:char(' ')) { app.pass_years(1) }
   if ui.is_pressed(:char('d')) { app.pass_years(10) }
+  if ui.is_pressed(:enter) { app.open_rings() }
   if ui.is_pressed(:char('s')) { app.turn_season() }
   if ui.is_pressed(:char('q')) { ui.quit() }
+}
+
+fn show_rings(tree: Tree, chosen: Size) {
+  ring = tree.rings[chosen]
+  verdict = rings.verdict(ring)
+  ui.label(life_story(tree), style: accent)
+  ui.canvas((edit frame) => rings.draw_wood(edit frame, tree.rings, chosen))
+  ui.canvas(height: :fixed(5), (edit frame) => rings.draw_chart(edit frame, tree.rings, chosen))
+  growth: Text = if ring.width == 0 { "no growth" } else { "{hundredths(ring.width)} mm" }
+  ui.label("{ring.year}, ring {chosen + 1}: {growth}, {verdict.summary}.", style: Style {
+    color: verdict.tint.color(),
+    bold: true,
+  })
+
+  ui.label(describe_ring(ring))
+  key_line([("← →", "year"), ("↑ ↓", "decade"), ("esc", "back")])
+}
+
+fn life_story(tree: Tree) -> Text {
+  life: Text = match tree.death {
+    none => "growing since {tree.first_year}"
+    some(death) => "{tree.first_year} to {tree.first_year + tree.age() - 1}, {death.epitaph}"
+  }
+
+  "{describe_tree(tree)}, {life}"
+}
+
+fn describe_ring(ring: Ring) -> Text {
+  "Snow {meters(ring.snow)}. Wind took {ring.percent_scoured}% of its branches. "
+    + "Its tip had {ring.days_uncovered.with_noun("day", "days")} uncovered."
+}
+
+fn handle_ring_keys(edit app: App) {
+  if is_either_pressed(:left, 'h') { app.move_through_rings(-1) }
+  if is_either_pressed(:right, 'l') { app.move_through_rings(1) }
+  if is_either_pressed(:down, 'j') { app.move_through_rings(-10) }
+  if is_either_pressed(:up, 'k') { app.move_through_rings(10) }
+  if ui.is_pressed(:enter) or is_either_pressed(:escape, 'q') { app.return_to_slope() }
 }

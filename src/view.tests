@@ -79,3 +79,28 @@ test "a screen of any size can be drawn, at either end of the mountain" (columns
   var game = Game.new((Int(columns), Int(rows) / 3))
   for keys in ["HHHH", "sLLLLLLLL"] { _ = game.press(keys) }
 }
+
+test "Enter shows a trunk's rings, from the last year back to the first" {
+  var game = Game.new()
+  game.go_to(plot => plot.cover is :tree(tree) and tree.is_full_tree())
+  :tree(tree) = copy game.app.plot().cover else panic("the cursor is on a tree")
+  age = 2000 - tree.first_year
+  screen = game.press("\rl")
+  expect screen.contains("{age} rings, growing since {tree.first_year}")
+  expect screen.contains("1999, ring {age}: {hundredths(tree.rings[age - 1].width)} mm")
+  expect game.press("hj").contains("1988, ring {age - 11}:")
+  expect game.press("jjjjjjjjj").contains("{tree.first_year}, ring 1:")
+  expect game.press("\x1b").contains("Year 2000")
+}
+
+test "a seedling has no rings until it has lived a year, and keeps them when it dies" {
+  var game = Game.new()
+  expect game.press("\r").contains("no trunk here")
+
+  // This is in the glade behind the old forest.
+  _ = game.press("HHHHkkkkkkjjjlll")
+  expect game.press("p\r").contains("hasn't lived a year yet")
+  screen = game.press("    \r")
+  expect screen.contains("2 rings, 2000 to 2001, starved of summer")
+  expect screen.contains("2001, ring 2: no growth, too long under the snow.")
+}
