@@ -1,7 +1,8 @@
 // A game in progress, and what the player can do in it. This knows nothing about the screen.
 import ./mountain { Mountain, Plot }
 import ./prospects { prospect }
-import ./spots { Spot, altitude, lanes, steps }
+import ./spots { Spot, lanes, steps }
+import ./units { altitude }
 import ./weather { Weather }
 
 // `rings` shows the tree under the cursor, with the ring at this position chosen.
@@ -17,6 +18,7 @@ pub type App {
   pub readonly mountain: Mountain,
   pub readonly cursor: Spot,
   pub readonly lifted: Spot? = none,
+  pub readonly is_running: Bool = false,
   pub readonly notice: Text = "",
   pub readonly summit_year: Int? = none,
 }
@@ -118,22 +120,32 @@ pub fn App.move_through_rings(edit self, years: Int) {
 
 pub fn App.return_to_slope(edit self) { @screen = :slope }
 
+// The years run on by themselves until there's something new to do.
+pub fn App.start_or_stop(edit self) { @is_running = not @is_running }
+
 pub fn App.pass_years(edit self, years: Size) {
-  line_before = @mountain.tree_line()
+  (soil_before, trees_before) = (@mountain.soil_line(), @mountain.tree_line())
   had_summit = @summit_year is not none
   for _ in 0..years {
     @mountain.pass_year()
     if @summit_year is none and @mountain.is_summit_forested() { @summit_year = @mountain.year }
   }
 
-  @notice = if @summit_year is some(year) and not had_summit {
-    "The forest has reached the summit, after {year - mountain.first_year} years."
-  } else if @mountain.tree_line() is some(line) and line != line_before {
-    verb = if line_before is some(was) and was > line { "falls back" } else { "rises" }
-    "The tree line {verb} to {altitude(line).with_commas()} m."
+  if @summit_year is some(year) and not had_summit {
+    @stop_for("The forest has reached the summit, after {year - mountain.first_year} years!")
+  } else if @mountain.soil_line() > soil_before {
+    @stop_for("There's new soil to plant in, up to {altitude(@mountain.soil_line())}.")
+  } else if @mountain.tree_line() is some(line) and line != trees_before {
+    verb = if trees_before is some(was) and was > line { "falls back" } else { "rises" }
+    @notice = "The tree line {verb} to {altitude(line)}."
   } else {
-    "{@mountain.year - 1} had {weather_report(@mountain.last_weather)}."
+    @notice = "{@mountain.year - 1} had {weather_report(@mountain.last_weather)}."
   }
+}
+
+fn App.stop_for(edit self, news: Str) {
+  @is_running = false
+  @notice = news
 }
 
 fn weather_report(weather: Weather) -> Text {

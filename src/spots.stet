@@ -23,9 +23,6 @@ pub fn Spot.moved(self, uphill: Int, across: Int) -> Spot? {
   Spot { step: try Step.of(@step + uphill), lane: try Lane.of(@lane + across) }
 }
 
-// Returns the height above the sea, in meters.
-pub fn altitude(step: Step) -> Int { 3000 + 10 * step }
-
 claim every spot: Spot { Spot.at(spot.index()) == spot }
 
 expect Spot { step: 3, lane: 0 }.moved(-1, 2) == Spot { step: 2, lane: 2 }

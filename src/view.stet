@@ -8,12 +8,13 @@ import ./profile
 import ./prospects { prospect }
 import ./rings
 import ./seasons { Site }
-import ./spots { altitude, lanes }
+import ./spots { lanes }
 import ./tree { Ring, Tree }
-import ./units { hundredths, meters }
+import ./units { altitude, hundredths, meters }
 import ./weather
 
 const stride = 8
+const running_year = 250ms
 const accent = Style { color: :yellow, bold: true }
 
 // This runs again after every key or timer, so the state only changes inside a handler.
@@ -27,6 +28,11 @@ pub fn show(edit app: App) {
       }
 
       handle_slope_keys(edit app)
+
+      // Time waits while a rock is being carried.
+      if app.is_running and app.lifted is none and ui.every("year", running_year) {
+        app.pass_years(1)
+      }
     }
     :rings(chosen) => {
       :tree(tree) = app.plot().cover else panic("rings are only opened on a tree")
@@ -50,20 +56,17 @@ fn show_slope(app: App, shown: Mountain) {
   key_line([
     ("←↑↓→", "go"),
     ("p", "plant"),
-    ("m", "move rock"),
+    ("m", "rock"),
     ("space", "year"),
-    ("d", "decade"),
+    ("r", if app.is_running { "stop" } else { "run" }),
+    ("enter", "rings"),
     ("q", "quit"),
   ])
 }
 
 fn header(app: App) {
   mountain = app.mountain
-  line = if mountain.tree_line() is some(step) {
-    "{altitude(step).with_commas()} m"
-  } else {
-    "lost"
-  }
+  line = if mountain.tree_line() is some(step) { altitude(step) } else { "lost" }
 
   ui.styled_text(
     runs: [
@@ -79,7 +82,7 @@ fn header(app: App) {
 
 fn goal(app: App) -> Text {
   if app.summit_year is some(year) { return ", summit won in {year}" }
-  ", summit {altitude(spots.summit).with_commas()} m"
+  ", summit {altitude(spots.summit)}"
 }
 
 fn tokens(left: Size, total: Size) -> Text { "●".repeat(left) + "○".repeat(total - left) }
@@ -137,6 +140,7 @@ fn handle_slope_keys(edit app: App) {
   if ui.is_pressed(:escape) { app.put_rock_back() }
   if ui.is_pressed(:char(' ')) { app.pass_years(1) }
   if ui.is_pressed(:char('d')) { app.pass_years(10) }
+  if ui.is_pressed(:char('r')) { app.start_or_stop() }
   if ui.is_pressed(:enter) { app.open_rings() }
   if ui.is_pressed(:char('s')) { app.turn_season() }
   if ui.is_pressed(:char('q')) { ui.quit() }

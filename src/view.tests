@@ -104,3 +104,39 @@ test "a seedling has no rings until it has lived a year, and keeps them when it 
   expect screen.contains("2 rings, 2000 to 2001, starved of summer")
   expect screen.contains("2001, ring 2: no growth, too long under the snow.")
 }
+
+// Lets this much time go by, with a frame for each year that could pass in it.
+fn Game.wait(edit self, time: Duration) -> Text {
+  for _ in 0..time.ms() / running_year.ms() {
+    @session.advance(running_year)
+    _ = @press("")
+  }
+
+  @press("")
+}
+
+test "r lets the years run, and stops them" {
+  var game = Game.new()
+  expect game.press("r").contains("r stop")
+  expect game.wait(1s).contains("Year 2004")
+  _ = game.press("r")
+  expect game.wait(1s).contains("Year 2004")
+}
+
+test "running years wait for a carried rock, and for a look at some rings" {
+  var game = Game.new()
+  is_rock = each(true, false)
+  game.go_to(plot => if is_rock { plot.cover is :rock } else { plot.has_living_tree() })
+  _ = game.press(if is_rock { "rm" } else { "r\r" })
+  _ = game.wait(1s)
+  _ = game.press("\x1b")
+  expect game.wait(1s).contains("Year 2004")
+}
+
+test "running years stop when there's new soil" {
+  var game = Game.new()
+  _ = game.press("pr")
+  screen = game.wait(10s)
+  expect screen.contains("There's new soil to plant in") and screen.contains("r run")
+  expect game.app.mountain.year <= 2030
+}
