@@ -6,14 +6,14 @@ import ./units { altitude }
 import ./weather { Weather }
 
 // `rings` shows the tree under the cursor, with the ring at this position chosen.
-pub type Screen = slope | rings(Size)
+pub type Screen = help | slope | rings(Size) | quitting
 
 pub type Season = winter | summer
 
 // `lifted` is a rock that the player has chosen to move. It stays where it is until they set it
 // down, so it can't be lost. `notice` says what has just happened.
 pub type App {
-  pub readonly screen: Screen = :slope,
+  pub readonly screen: Screen = :help,
   pub readonly season: Season = :winter,
   pub readonly mountain: Mountain,
   pub readonly cursor: Spot,
@@ -118,6 +118,8 @@ pub fn App.move_through_rings(edit self, years: Int) {
   }
 }
 
+pub fn App.open_help(edit self) { @screen = :help }
+pub fn App.ask_to_quit(edit self) { @screen = :quitting }
 pub fn App.return_to_slope(edit self) { @screen = :slope }
 
 // The years run on by themselves until there's something new to do.

@@ -2,6 +2,7 @@
 import extra/term_ui as ui
 import extra/tui { Run, Style }
 import ./app { App }
+import ./help
 import ./map
 import ./mountain { Mountain, Plot, rock_moves_per_year, seeds_per_year }
 import ./profile
@@ -13,37 +14,69 @@ import ./tree { Ring, Tree }
 import ./units { altitude, hundredths, meters }
 import ./weather
 
+const least_rows = 22
 const stride = 8
 const running_year = 250ms
 const accent = Style { color: :yellow, bold: true }
 
 // This runs again after every key or timer, so the state only changes inside a handler.
 pub fn show(edit app: App) {
-  match app.screen {
-    :slope => {
-      if app.preview() is some(moved) {
-        show_slope(app, moved)
-      } else {
-        show_slope(app, app.mountain)
-      }
+  ui.with_size((columns, rows) => {
+    if columns >= map.least_width and rows >= least_rows { return show_screen(edit app) }
+    ui.text("The mountain needs a terminal of {map.least_width} by {least_rows}. Ctrl-C quits.")
+  })
+}
 
+fn show_screen(edit app: App) {
+  match app.screen {
+    :help => {
+      help.show()
+      handle_help_keys(edit app)
+    }
+    :slope => {
+      show_slope(app)
       handle_slope_keys(edit app)
 
       // Time waits while a rock is being carried.
-      if app.is_running and app.lifted is none and ui.every("year", running_year) {
-        app.pass_years(1)
-      }
+      is_due = app.is_running and app.lifted is none and ui.every("year", running_year)
+      if is_due { app.pass_years(1) }
     }
     :rings(chosen) => {
       :tree(tree) = app.plot().cover else panic("rings are only opened on a tree")
       show_rings(tree, chosen)
       handle_ring_keys(edit app)
     }
+    :quitting => {
+      show_slope(app)
+      quit_dialog(edit app)
+    }
   }
 }
 
-// `shown` is the mountain to draw, which has the lifted rock under the cursor.
-fn show_slope(app: App, shown: Mountain) {
+fn handle_help_keys(edit app: App) {
+  if is_either_pressed(:enter, ' ') or is_either_pressed(:escape, '?') { app.return_to_slope() }
+  if ui.is_pressed(:char('q')) { app.ask_to_quit() }
+}
+
+fn quit_dialog(edit app: App) {
+  ui.dialog("quit", "Leave the mountain?", () => {
+    ui.text("The forest isn't saved.")
+    key_line([("y", "quit"), ("n", "stay")])
+    if ui.is_pressed(:char('y')) { ui.quit() }
+    if is_either_pressed(:escape, 'n') { app.return_to_slope() }
+  })
+}
+
+// A lifted rock is drawn under the cursor, with the drift that it would make there.
+fn show_slope(app: App) {
+  if app.preview() is some(moved) {
+    show_mountain(app, moved)
+  } else {
+    show_mountain(app, app.mountain)
+  }
+}
+
+fn show_mountain(app: App, shown: Mountain) {
   sites = shown.sites(weather.usual)
   header(app)
   ui.canvas((edit frame) => profile.draw(edit frame, shown, sites, app.cursor, app.season))
@@ -60,6 +93,7 @@ fn show_slope(app: App, shown: Mountain) {
     ("space", "year"),
     ("r", if app.is_running { "stop" } else { "run" }),
     ("enter", "rings"),
+    ("?", "help"),
     ("q", "quit"),
   ])
 }
@@ -143,7 +177,8 @@ fn handle_slope_keys(edit app: App) {
   if ui.is_pressed(:char('r')) { app.start_or_stop() }
   if ui.is_pressed(:enter) { app.open_rings() }
   if ui.is_pressed(:char('s')) { app.turn_season() }
-  if ui.is_pressed(:char('q')) { ui.quit() }
+  if ui.is_pressed(:char('?')) { app.open_help() }
+  if ui.is_pressed(:char('q')) { app.ask_to_quit() }
 }
 
 fn show_rings(tree: Tree, chosen: Size) {

@@ -3,8 +3,11 @@ import ./spots { Spot }
 
 type Game { app: App, session: ui.Session }
 
+// Starts a game, and leaves its opening page.
 fn Game.new(size: (Int, Int) = (80, 24)) -> Game {
-  Game { app: App.new(1), session: ui.Session.new(size) }
+  var game = Game { app: App.new(1), session: ui.Session.new(size) }
+  _ = game.press("\r")
+  game
 }
 
 // Returns the text on the screen after these keys are typed.
@@ -139,4 +142,29 @@ test "running years stop when there's new soil" {
   screen = game.wait(10s)
   expect screen.contains("There's new soil to plant in") and screen.contains("r run")
   expect game.app.mountain.year <= 2030
+}
+
+test "the game opens on its help, which fits the smallest screen" {
+  var game = Game { app: App.new(1), session: ui.Session.new((80, least_rows)) }
+  opening = game.press("")
+  expect opening.contains("Raising the Tree Line") and opening.contains("Press Enter")
+  expect game.press("\r").contains("q quit")
+  expect game.press("?") == opening
+}
+
+test "q asks before it throws the forest away" {
+  var game = Game.new()
+  expect game.press("qq").contains("The forest isn't saved.")
+  expect not game.press("n").contains("saved") and not game.session.has_quit()
+  _ = game.press("qy")
+  expect game.session.has_quit()
+}
+
+test "a terminal that's too small says so, and the game waits for it to grow" {
+  var game = Game.new()
+  game.session.resize(each((79, 24), (80, 21)))
+  expect game.press("").contains("needs a terminal of 80 by 22")
+  _ = game.press("d")
+  game.session.resize((80, 24))
+  expect game.press("").contains("Year 2000")
 }

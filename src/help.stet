@@ -1,0 +1,34 @@
+// The page that opens the game and explains it.
+import extra/term_ui as ui
+import extra/tui { Run, Style }
+import ./mountain { rock_moves_per_year, seeds_per_year }
+
+const story = [
+  "Grow a tree 2 m tall on the summit. The wind blows uphill, from the left, and scours any shoot that sticks out of the snow. A drift shelters a seedling, but one that lasts too long leaves it no summer.",
+  "Plant where the map is green. On bare soil, first set a rock just downhill, to catch the snow. After 30 years a tree has made soil farther up, and its drift can shelter the next generation. Plant in ribbons across the slope, since only a wall of trees will calm the wind.",
+]
+
+const keys: List<(Text, Text)> = [
+  ("←↑↓→ or hjkl", "walk, or stride with H and L"),
+  ("p", "plant a seed, {seeds_per_year} times a year"),
+  ("m", "lift a rock or set it down, {rock_moves_per_year} times a year"),
+  ("space, d, r", "pass a year, pass a decade, or let the years run"),
+  ("enter", "read a trunk's growth rings"),
+  ("s", "look at winter or summer"),
+  ("?, q", "show this page, or quit"),
+]
+
+pub fn show() {
+  ui.column(width: :fixed(80), gap: 1, padding: (2, 0), () => {
+    ui.label("Raising the Tree Line", style: Style { color: :green, bold: true })
+    for paragraph in story { ui.text(paragraph) }
+    ui.column(() => {
+      for (key, action) in keys {
+        padded = key + " ".repeat(15 - key.char_count())
+        ui.styled_text([Run { text: padded, style: Style { bold: true } }, Run { text: action }])
+      }
+    })
+
+    ui.label("Press Enter to go to the mountain.", style: Style { color: :yellow })
+  })
+}
