@@ -17,7 +17,8 @@ table tree_mark(form: Form) -> Mark {
   :seedling => Mark { glyph: ",", color: :rgb(20, 130, 20) }
   :mat      => Mark { glyph: "▂", color: :rgb(50, 120, 50) }
   :flag     => Mark { glyph: "Γ", color: :rgb(20, 100, 50) }
-  :upright  => Mark { glyph: "▲", color: :rgb(10, 80, 50) }
+  :sapling  => Mark { glyph: "∆", color: :rgb(20, 100, 50) }
+  :tall     => Mark { glyph: "▲", color: :rgb(10, 80, 50) }
   :snag     => Mark { glyph: "†", color: :rgb(140, 120, 105) }
 }
 
@@ -118,7 +119,7 @@ fn draw_key(edit frame: Frame, left: Int) {
     Ground { ..scree, mark: summit_mark },
     "summit",
   )
-  frame.put(left, Form.all.size + 1, "wind → uphill →", Style { dim: true })
+  frame.put(left + 11, Prospect.all.size + 2, "→ wind", Style { dim: true })
 }
 
 fn draw_key_entry(edit frame: Frame, column: Int, row: Int, sample: Ground, name: Str) {

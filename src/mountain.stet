@@ -140,9 +140,9 @@ pub fn Mountain.sites(self, weather: Weather) -> List<Site> {
   drifts.sites(obstacles, weather)
 }
 
-// Returns the highest step that has a full tree on it.
+// Returns the highest step that has a tall tree on it.
 pub fn Mountain.tree_line(self) -> Step? {
-  index = try @plots.find_last_where(plot => plot.cover is :tree(tree) and tree.is_full_tree())
+  index = try @plots.find_last_where(plot => plot.cover is :tree(tree) and tree.is_tall())
   Spot.at(index).step
 }
 
@@ -195,7 +195,7 @@ fn Mountain.spread_from(edit self, spot: Spot) {
 
   :tree(tree) = @plot(spot).cover else return
   if not tree.is_alive() { return }
-  has_ripe_cones = tree.is_full_tree() and @last_weather.summer_at(spot.step) >= ripening_days
+  has_ripe_cones = tree.is_tall() and @last_weather.summer_at(spot.step) >= ripening_days
   is_creeping = tree.is_creeping()
 
   if soil_reach(tree.age()) is some(reach) { @make_soil(spot, reach) }

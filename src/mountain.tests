@@ -9,7 +9,7 @@ test "play begins with an old forest at the foot, whose rings go back to its see
   expect mountain.plots.count(plot => plot.cover is :rock) == rock_count
 
   living = mountain.trees().filter(tree => tree.is_alive())
-  expect living.count(tree => tree.is_full_tree()) >= 5
+  expect living.count(tree => tree.is_tall()) >= 5
   expect living.all(tree => tree.rings.map(ring => ring.year) == range_of(tree.first_year, 2000))
 }
 

@@ -3,7 +3,7 @@ import ./crown { Crown, longest_branch }
 import ./seasons { Days, Length, Site }
 
 // A tree this tall counts toward the tree line.
-pub const full_tree_height = 2000
+pub const tall_height = 2000
 const flag_height = 1000
 const seedling_years = 10
 
@@ -21,7 +21,8 @@ pub table Form | title: Str {
   seedling     | "Seedling"
   mat          | "Mat"
   flag         | "Flag tree"
-  upright      | "Upright tree"
+  sapling      | "Sapling"
+  tall         | "Tall tree"
   snag         | "Dead tree"
 }
 
@@ -44,11 +45,11 @@ pub fn Tree.sprout(year: Int, lifespan: Size) -> Tree {
 
 pub fn Tree.is_alive(self) -> Bool { @death is none }
 pub fn Tree.age(self) -> Size { @rings.size }
-pub fn Tree.is_full_tree(self) -> Bool { @is_alive() and @crown.height >= full_tree_height }
+pub fn Tree.is_tall(self) -> Bool { @is_alive() and @crown.height >= tall_height }
 
 // Returns whether the tree is stunted, with a branch that has crept as far as one can.
 pub fn Tree.is_creeping(self) -> Bool {
-  not @is_full_tree() and @crown.branches.any(branch => branch.length == longest_branch)
+  not @is_tall() and @crown.branches.any(branch => branch.length == longest_branch)
 }
 
 // Takes the tree through a winter and the summer after it.
@@ -97,10 +98,11 @@ pub fn Tree.form(self) -> Form {
   if not @is_alive() { return :snag }
   if @age() < seedling_years { return :seedling }
   if @crown.height < flag_height { return :mat }
+  if @is_tall() { return :tall }
 
   // Only the upper half counts, since the snow keeps even a flag's skirt green.
   upper = @crown.branches.filter(branch => 2 * branch.height > @crown.height)
   windward = upper.sum(branch => if branch.facing is :windward { branch.length } else { 0 })
   lee = upper.sum(branch => if branch.facing is :lee { branch.length } else { 0 })
-  if @is_full_tree() or 2 * windward > lee { :upright } else { :flag }
+  if 2 * windward > lee { :sapling } else { :flag }
 }

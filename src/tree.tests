@@ -52,8 +52,9 @@ test "a tree dies at the end of its lifespan" {
 }
 
 test "the wind decides a tree's form" {
-  (wind, form) = each((100, Form.mat), (50, Form.flag), (8, Form.upright))
+  (wind, form) = each((100, Form.mat), (50, Form.flag), (8, Form.tall))
   expect after(List.filled(80, Site { snow: 350, wind, summer: 90 })).form() == form
+  expect after(List.filled(30, Site { ..sheltered, wind: 5 })).form() == :sapling
   expect after(List.filled(9, sheltered)).form() == :seedling
 }
 

@@ -85,7 +85,7 @@ test "a screen of any size can be drawn, at either end of the mountain" (columns
 
 test "Enter shows a trunk's rings, from the last year back to the first" {
   var game = Game.new()
-  game.go_to(plot => plot.cover is :tree(tree) and tree.is_full_tree())
+  game.go_to(plot => plot.cover is :tree(tree) and tree.is_tall())
   :tree(tree) = copy game.app.plot().cover else panic("the cursor is on a tree")
   age = 2000 - tree.first_year
   screen = game.press("\rl")
