@@ -52,8 +52,15 @@ fn Camera.slope_at(self, x: Int) -> F64 {
 
 fn Camera.ground_at(self, x: Int) -> F64 { (@slope_at(x) + 0.01).round() }
 
-// `sites` has each spot's conditions in a usual year.
-pub fn draw(edit frame: Frame, mountain: Mountain, sites: [Site], cursor: Spot, season: Season) {
+// `sites` has each spot's conditions in a usual year. `time` only moves the blowing snow.
+pub fn draw(
+  edit frame: Frame,
+  mountain: Mountain,
+  sites: [Site],
+  cursor: Spot,
+  season: Season,
+  time: Duration,
+) {
   colors = palette(season)
   var picture = Picture.new(frame.columns, frame.rows, colors.horizon)
   camera = Camera.new(picture, cursor.step)
@@ -66,6 +73,8 @@ pub fn draw(edit frame: Frame, mountain: Mountain, sites: [Site], cursor: Spot, 
     draw_covers(edit picture, offset, mountain, behind.lane, haze)
   }
 
+  draw_summit_flag(edit picture, camera)
+
   // The snow is solid behind this lane's trees, and a veil in front of them.
   depths = List.filled_by(picture.width, x => snow_depth(camera, x, sites, cursor.lane, season))
   for x, depth in depths { draw_snow(edit picture, camera, x, depth, opacity: 1.0) }
@@ -73,6 +82,12 @@ pub fn draw(edit frame: Frame, mountain: Mountain, sites: [Site], cursor: Spot, 
   for x, depth in depths {
     draw_snow(edit picture, camera, x, depth, opacity: 0.3)
     draw_ground(edit picture, camera, x, mountain, cursor.lane, colors)
+    spot = nearest_spot(camera.step_at(x), cursor.lane)
+    if season is :winter {
+      draw_blowing_snow(edit picture, x, camera.slope_at(x) + depth, sites[spot.index()].wind, time)
+    } else if depth < 0.5 and mountain.plot(spot).has_soil and mountain.plot(spot).is_free() {
+      draw_flower(edit picture, camera, x)
+    }
   }
 
   picture.put_on(edit frame)
@@ -120,7 +135,7 @@ fn snow_depth(camera: Camera, x: Int, sites: [Site], lane: Lane, season: Season)
 
 fn draw_snow(edit picture: Picture, camera: Camera, x: Int, depth: F64, opacity: F64) {
   if depth < 0.5 { return }
-  surface = (camera.slope_at(x) + depth).round()
+  surface = max((camera.slope_at(x) + depth).round(), camera.ground_at(x) + 1.0)
   picture.fill_column(
     x,
     camera.ground_at(x),
@@ -129,6 +144,40 @@ fn draw_snow(edit picture: Picture, camera: Camera, x: Int, depth: F64, opacity:
     opacity,
   )
   picture.fill_column(x, surface - 1.0, surface, snow_white, opacity)
+}
+
+// Streaks of snow run along the surface. There are more where the wind is stronger, so a lee shows
+// as clear air.
+fn draw_blowing_snow(edit picture: Picture, x: Int, surface: F64, wind: Int, time: Duration) {
+  for layer in 0..picture.height / 3 {
+    traveled = time.ms() * (3 + layer % 3) / 150
+    streak = shading.random((x - traveled).floor_div(2) * 101 + layer)
+    if F64(streak) * F64(300 + 90 * layer) < F64(wind) {
+      picture.blend(
+        x,
+        surface.round().to_int_clamped(-picture.height, picture.height) + 1 + layer,
+        snow_white,
+        0.6,
+      )
+    }
+  }
+}
+
+const petals = [paint(250, 214, 70), paint(226, 110, 170), paint(150, 130, 240)]
+
+fn draw_flower(edit picture: Picture, camera: Camera, x: Int) {
+  petal = petals.get((camera.grain(x) * 20.0).to_int_clamped(0, 20)) else return
+  picture.fill_column(x, camera.ground_at(x), camera.ground_at(x) + 1.0, petal)
+}
+
+// It stands just past the last step, where it can't hide a tree.
+fn draw_summit_flag(edit picture: Picture, camera: Camera) {
+  x = camera.x_of(steps - 1) + camera.scale * 3 / 2
+  top = camera.ground_at(x) + camera.pixels(1500).round()
+  picture.fill_column(x, camera.ground_at(x), top, bedrock)
+  for out in 1..=camera.scale {
+    picture.fill_column(x + out, top - F64(camera.scale - out + 2) / 2.0, top, paint(214, 60, 50))
+  }
 }
 
 fn draw_ground(

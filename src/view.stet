@@ -16,6 +16,7 @@ import ./weather
 
 const least_rows = 22
 const stride = 8
+const wind_frame = 125ms
 const running_year = 250ms
 const accent = Style { color: :yellow, bold: true }
 
@@ -77,9 +78,12 @@ fn show_slope(app: App) {
 }
 
 fn show_mountain(app: App, shown: Mountain) {
+  // The timer's only job is to keep the snow blowing.
+  if app.season is :winter { _ = ui.every("wind", wind_frame) }
+  time = ui.elapsed()
   sites = shown.sites(weather.usual)
   header(app)
-  ui.canvas((edit frame) => profile.draw(edit frame, shown, sites, app.cursor, app.season))
+  ui.canvas((edit frame) => profile.draw(edit frame, shown, sites, app.cursor, app.season, time))
   ui.canvas(height: :fixed(lanes), (edit frame) => map.draw(edit frame, shown, sites, app.cursor))
   ui.label(describe_spot(shown.plot(app.cursor), sites[app.cursor.index()]))
   ui.label(

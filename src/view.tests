@@ -168,3 +168,11 @@ test "a terminal that's too small says so, and the game waits for it to grow" {
   game.session.resize((80, 24))
   expect game.press("").contains("Year 2000")
 }
+
+test "the snow blows in winter, and the summer is still" {
+  var game = Game.new()
+  winter = game.press("LLL")
+  expect game.wait(1s) != winter and game.app.mountain.year == 2000
+  summer = game.press("s")
+  expect game.wait(1s) == summer
+}
