@@ -67,8 +67,7 @@ pub fn draw(edit frame: Frame, mountain: Mountain, sites: [Site], cursor: Spot) 
     if spot == cursor {
       frame.put(column, spot.lane, (cover?.glyph else "+").pad_end(cell_width), cursor_style)
     } else {
-      mark = cover
-        else if spot.step >= summit and not plot.has_soil { summit_mark } else { under.mark }
+      mark = cover else if spot.step >= summit { summit_mark } else { under.mark }
       style = Style { color: mark.color, background: under.background, bold: cover is not none }
       frame.put(column, spot.lane, mark.glyph + " ".repeat(cell_width - 1), style)
     }
@@ -77,7 +76,7 @@ pub fn draw(edit frame: Frame, mountain: Mountain, sites: [Site], cursor: Spot) 
   draw_key(edit frame, left + steps * cell_width + 1)
 }
 
-const summit_mark = Mark { glyph: "^", color: :rgb(190, 180, 150) }
+const summit_mark = Mark { glyph: "^", color: :rgb(214, 110, 90) }
 
 fn cover_mark(plot: Plot) -> Mark? {
   match plot.cover {

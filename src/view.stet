@@ -9,7 +9,7 @@ import ./profile
 import ./prospects { prospect }
 import ./rings
 import ./seasons { Site }
-import ./spots { lanes }
+import ./spots { Step, lanes }
 import ./tree { Ring, Tree }
 import ./units { altitude, hundredths, meters }
 import ./weather
@@ -85,7 +85,7 @@ fn show_mountain(app: App, shown: Mountain) {
   header(app)
   ui.canvas((edit frame) => profile.draw(edit frame, shown, sites, app.cursor, app.season, time))
   ui.canvas(height: :fixed(lanes), (edit frame) => map.draw(edit frame, shown, sites, app.cursor))
-  ui.label(describe_spot(shown.plot(app.cursor), sites[app.cursor.index()]))
+  ui.label(describe_spot(app.cursor.step, shown.plot(app.cursor), sites[app.cursor.index()]))
   ui.label(
     if app.notice.is_empty() { hint(app, sites[app.cursor.index()]) } else { app.notice },
     style: Style { color: :yellow },
@@ -125,14 +125,15 @@ fn goal(app: App) -> Text {
 
 fn tokens(left: Size, total: Size) -> Text { "●".repeat(left) + "○".repeat(total - left) }
 
-fn describe_spot(plot: Plot, site: Site) -> Text {
+fn describe_spot(step: Step, plot: Plot, site: Site) -> Text {
   cover: Text = match plot.cover {
     :open => if plot.has_soil { "Soil" } else { "Scree" }
     :rock => "Rock"
     :tree(tree) => describe_tree(tree)
   }
 
-  "{cover}. Usually {meters(site.snow)} of snow, wind {site.wind}, {site.days_uncovered(0)} days thawed."
+  thawed = site.days_uncovered(0).with_noun("day", "days")
+  "{altitude(step)}: {cover}. Snow {meters(site.snow)}, wind {site.wind}, {thawed} thawed."
 }
 
 fn describe_tree(tree: Tree) -> Text {

@@ -38,6 +38,11 @@ test "the cursor stops at the edges" {
   expect game.app.cursor == Spot { step: 0, lane: 0 }
 }
 
+test "the line under the map describes the cursor's spot" {
+  var game = Game.new()
+  expect game.press("LLLLLLLLkkkkkk").contains("3,590 m: Scree. Snow 0.")
+}
+
 test "p plants a seed, or says why it can't" {
   var game = Game.new()
   expect game.press("LLp").contains("no soil here")
@@ -52,7 +57,7 @@ test "a lifted rock shows its drift as it goes, and costs a move only when it's 
   game.go_to(plot => plot.cover is :rock)
   from = game.app.cursor
   screen = game.press("mh")
-  expect screen.contains("Rock. Usually 0.2") and screen.contains("Moves ●●")
+  expect screen.contains("Rock. Snow 0.2") and screen.contains("Moves ●●")
   expect game.press("m").contains("Moves ●○")
   expect game.app.plot().cover is :rock and game.app.mountain.plot(from).cover is :open
 }
