@@ -26,6 +26,9 @@ const percent_of_calm_kept = 96
 // The wind rides over anything lower than this, so rocks and mats catch snow but don't calm it.
 const lowest_windbreak = 500
 
+// A tree that stands this far above that, and above the snow, calms the wind all that it can.
+const full_windbreak = 2200
+
 // A rock soaks up the sun, and brings the thaw forward by this much on the spots around it.
 const days_beside_rock = 10
 
@@ -92,8 +95,8 @@ fn leaving(wake: Wake, fence: Fence, caught: Size) -> Wake {
   own_drift = min(fence, 300 + fence * 4 / 10)
   drift = max(wake.drift, own_drift) + min(wake.drift, own_drift) / 4
 
-  windbreak = max(fence - max(caught, lowest_windbreak), 0)
-  calm = wake.calm + (greatest_calm - wake.calm) * windbreak / 2200
+  windbreak = (fence - max(caught, lowest_windbreak)).clamp(0, full_windbreak)
+  calm = wake.calm + (greatest_calm - wake.calm) * windbreak / full_windbreak
   Wake { drift: min(drift, deepest_drift), calm }
 }
 

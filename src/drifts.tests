@@ -72,3 +72,8 @@ test "a new fence takes snow from nowhere, and changes nothing upwind" (
     if Spot.at(index).step < added.0.step { expect site == before[index] }
   }
 }
+
+test "no wall of trees blocks more than 85% of the wind" {
+  wake = leaving(Wake { calm: 0 }, 3200, 600)
+  expect wake.calm == greatest_calm
+}
