@@ -12,7 +12,7 @@ const whorls = 16
 
 // Branches below this height can creep along the ground, much farther than others reach.
 const creeping_height = 400
-pub const longest_branch = 1000
+const longest_branch = 1000
 
 // A branch is a bud, of no length, until the leader has reached its height. `lost` is the length
 // that last winter took from it.

@@ -203,7 +203,7 @@ fn Mountain.spread_from(edit self, spot: Spot) {
     if spot.moved(@rng.between(-2, 8), @rng.between(-2, 2)) is some(near) { @sow(near) }
   }
 
-  if is_creeping and @rng.below(80) == 0 {
+  if is_creeping and @rng.below(40) == 0 {
     if spot.moved(1, @rng.between(-1, 1)) is some(near) { @sow(near) }
   }
 }

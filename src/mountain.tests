@@ -69,7 +69,7 @@ test "an old ribbon has soil beyond the glade that it buries" {
 
 test "a mat creeps uphill by rooting its branches" {
   var mountain = with_one_seedling(Spot { step: 45, lane: 3 })
-  for _ in 0..280 { mountain.pass_year() }
+  for _ in 0..160 { mountain.pass_year() }
   young = mountain.trees().filter(tree => tree.first_year > 2000)
   expect not young.is_empty() and mountain.tree_line() is none
 }

@@ -1,11 +1,13 @@
 // The life of a tree: a crown, and a ring for every year.
-import ./crown { Crown, longest_branch }
+import ./crown { Crown }
 import ./seasons { Days, Length, Site }
 
 // A tree this tall counts toward the tree line.
 pub const tall_height = 2000
 const flag_height = 1000
 const seedling_years = 10
+const rooting_length = 600
+const tallest_creeper = 1200
 
 // The record of one year. `width` is in hundredths of a millimeter, `days_uncovered` is for the
 // tip of the tree, and `percent_scoured` is the share of its branches that the winter took.
@@ -47,9 +49,9 @@ pub fn Tree.is_alive(self) -> Bool { @death is none }
 pub fn Tree.age(self) -> Size { @rings.size }
 pub fn Tree.is_tall(self) -> Bool { @is_alive() and @crown.height >= tall_height }
 
-// Returns whether the tree is stunted, with a branch that has crept as far as one can.
+// Returns whether the tree is stunted, with a branch that has crept far enough to take root.
 pub fn Tree.is_creeping(self) -> Bool {
-  not @is_tall() and @crown.branches.any(branch => branch.length == longest_branch)
+  @crown.height < tallest_creeper and @crown.branches.any(branch => branch.length >= rooting_length)
 }
 
 // Takes the tree through a winter and the summer after it.
