@@ -73,7 +73,7 @@ fn Branch.after_winter(self, site: Site, tree_height: Length) -> Branch {
 
 pub fn Crown.grow(edit self, site: Site) {
   // Nothing shrinks in summer, and nothing grows by more than its own days in the open allow.
-  claim old @height <= @height <= old @height + 2 * site.growing_days(old @height)
+  claim old @height <= @height <= old @height + site.growing_days(old @height)
   claim @branches.size == (old @branches).size
   claim every i, was in old @branches {
     was.length <= @branches[i].length <= was.length + site.growing_days(was.height)
@@ -82,13 +82,20 @@ pub fn Crown.grow(edit self, site: Site) {
   // A leader that had a summer does grow, until the tree is as tall as it can be.
   claim if site.growing_days(old @height) > 0 and old @height < max_height { @height > old @height }
 
-  height = lengthened(@height, site.growing_days(@height) * 4 / 5, max_height)
+  // So does a short branch.
+  claim every i, was in old @branches {
+    if was.height <= old @height and was.length < 150 and site.growing_days(was.height) > 0 {
+      @branches[i].length > was.length
+    }
+  }
+
+  height = lengthened(@height, (site.growing_days(@height) * 4).ceil_div(5), max_height)
   self = Crown { height, branches: @branches.map(branch => branch.after_summer(site, height)) }
 }
 
 fn Branch.after_summer(self, site: Site, tree_height: Length) -> Branch {
   if @height > tree_height { return self }
-  growth = site.growing_days(@height) / 2
+  growth = site.growing_days(@height).ceil_div(2)
   Branch { ..self, length: lengthened(@length, growth, @full_length(tree_height)) }
 }
 

@@ -25,7 +25,13 @@ test "each branch grows for its own days in the open" {
   crown.grow(Site { snow: 1000, wind: 10, summer: 100 })
   expect crown.length_at(80, :lee) == was.length_at(80, :lee)
   expect crown.length_at(280, :lee) == was.length_at(280, :lee) + 5
-  expect crown.length_at(480, :lee) == was.length_at(480, :lee) + 13
+  expect crown.length_at(480, :lee) == was.length_at(480, :lee) + 14
+}
+
+test "a single growing day is enough to grow" {
+  var crown = Crown.sprout()
+  crown.grow(Site { snow: 0, wind: 1, summer: 31 })
+  expect crown.height == 81 and crown.length_at(80, :lee) == 31
 }
 
 test "in the full wind a tree creeps along under the snow, as a mat" {

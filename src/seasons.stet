@@ -53,6 +53,9 @@ pub fn Site.days_uncovered(self, height: Length) -> Days {
 }
 
 pub fn Site.growing_days(self, height: Length) -> Days {
+  claim result <= @days_uncovered(height)
+  claim (result > 0) == (@days_uncovered(height) > budding_days)
+
   max(@days_uncovered(height) - budding_days, 0)
 }
 

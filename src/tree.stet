@@ -61,6 +61,15 @@ pub fn Tree.live_year(edit self, site: Site) {
   claim @rings.size == (old @rings).size + 1
   claim if site.growing_days(@crown.height) == 0 { @rings[@rings.size - 1].width == 0 }
 
+  // Over the whole year, a branch under the snow loses nothing, and none outgrows its days.
+  claim every i, was in (old @crown).branches {
+    if was.height <= site.snow { @crown.branches[i].length >= was.length }
+  }
+
+  claim every i, was in (old @crown).branches {
+    @crown.branches[i].length <= was.length + site.days_uncovered(was.height)
+  }
+
   foliage_in_autumn = @crown.foliage()
   @crown.endure_winter(site)
   ring = ring_for(@first_year + @age(), @crown, foliage_in_autumn, site)

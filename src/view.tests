@@ -181,3 +181,34 @@ test "the snow blows in winter, and the summer is still" {
   summer = game.press("s")
   expect game.wait(1s) == summer
 }
+
+test "no keys break the screen, lose a rock or take a ring from a living tree" (choices: List<u8>) {
+  var game = Game.new()
+  for choice in choices.first_items(40) {
+    events = game.session.active_events()
+    game.session.send_event(events[choice % events.size])
+    _ = game.wait(running_year)
+    if game.session.has_quit() { break }
+  }
+
+  now = game.app.mountain
+  expect now.plots.count(plot => plot.cover is :rock) == mountain.rock_count
+  for plot in now.plots {
+    if plot.cover is :tree(tree) and tree.is_alive() {
+      expect tree.rings.size == now.year - tree.first_year
+    }
+  }
+}
+
+test "any trunk's rings can be drawn on a large screen" (
+  years: u8,
+  columns: u8,
+  rows: u8,
+  back: u8,
+) {
+  set_time_limit(120s)
+  var game = Game.new((80 + Int(columns) / 2, 22 + Int(rows) / 8))
+  game.app.pass_years(Int(years))
+  game.go_to(plot => plot.cover is :tree(tree) and tree.age() > 0)
+  expect game.press("\r" + "j".repeat(Int(back) / 16)).contains("of its branches")
+}
