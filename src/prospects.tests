@@ -1,51 +1,6 @@
-// Whole games, by a forester who knows only what the map shows.
-import ./mountain { Mountain }
-import ./spots { Spot, spot_count }
-import ./weather { usual }
-
-// Returns the spots within three steps of the edge of the soil, highest first.
-fn frontier(mountain: Mountain) -> List<Spot> {
-  edge = mountain.soil_line()
-  List
-    .filled_by(spot_count, i => Spot.at(spot_count - 1 - i))
-    .filter(spot => edge - 3 <= spot.step <= edge)
-}
-
-fn seed_beds(mountain: Mountain, wanted: Prospect) -> List<Spot> {
-  sites = mountain.sites(usual)
-  frontier(mountain).filter(spot => {
-    plot = mountain.plot(spot)
-    plot.has_soil and plot.is_free() and prospect(sites[spot.index()]) == wanted
-  })
-}
-
-// Carries the lowest rock up to shelter some bare soil.
-fn shelter_bare_soil(edit mountain: Mountain) {
-  lowest = Spot.at(mountain.plots.find_where(plot => plot.cover is :rock) else panic("no rocks"))
-  if lowest.step > mountain.soil_line() - 8 { return }
-  windward = seed_beds(mountain, :exposed).filter_map(spot => spot.moved(-1, 0))
-  to = windward.first_where(spot => mountain.plot(spot).is_free()) else return
-  mountain.move_rock(lowest, to)
-}
-
-fn work_for_a_year(edit mountain: Mountain) {
-  for _ in 0..mountain.rock_moves_left { shelter_bare_soil(edit mountain) }
-  for spot in seed_beds(mountain, :sheltered).first_items(mountain.seeds_left) {
-    mountain.plant(spot)
-  }
-}
-
-// Works for the first `working_years` of each decade.
-fn play(seed: Int, years: Int, working_years: Int) -> Mountain {
-  var mountain = Mountain.new(seed)
-  for year in 0..years {
-    if mountain.is_summit_forested() { break }
-    if year % 10 < working_years { work_for_a_year(edit mountain) }
-    mountain.pass_year()
-  }
-
-  mountain
-}
+// Whole games, by a forester who follows this advice.
+import ./forester { play }
+import ./spots
 
 test "careful play reaches the summit in two or three centuries" {
   mountain = play(each(1..=4), 300, working_years: 10)

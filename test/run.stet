@@ -1,9 +1,8 @@
 // Types into the built program, PROGRAM, on a terminal of its own, and checks what it draws.
 //
-// Keep this to starting, a key or two and quitting. Test whole screens with a ui.Session.
+// Whole screens are tested with a ui.Session, in src/view.tests.
 import exec
 import net
-import settings
 import tasks
 import extra/tui
 
@@ -16,7 +15,7 @@ fn wait_for(terminal: net.Conn, edit screen: tui.Pane, text: Str) {
 }
 
 fn main() {
-  program = settings.program("PROGRAM") else panic("PROGRAM isn't set")
+  program = Env.get("PROGRAM") else panic("PROGRAM isn't set")
   options = exec.Start {
     input: :terminal,
     output: :terminal,
@@ -25,7 +24,7 @@ fn main() {
     input_permit: exec.any_input(),
   }
 
-  :started(child) = exec.start(program, options) else panic("it didn't start")
+  :started(child) = exec.start("{program} --seed 1", options) else panic("it didn't start")
   terminal = Exec.stream(child, :input) else panic("it has no terminal")
   var screen = tui.Pane.new(80, 24, 0)
   wait_for(terminal, edit screen, "Raising the Tree Line")
@@ -33,6 +32,10 @@ fn main() {
   wait_for(terminal, edit screen, "Year 2000")
   terminal.add(" ".bytes)
   wait_for(terminal, edit screen, "Year 2001")
+
+  // Play has no last year, so try one long after the old forest has died of age.
+  terminal.add("d".repeat(200).bytes)
+  wait_for(terminal, edit screen, "Year 4001")
   terminal.add("qy".bytes)
 
   // Read to the end, since it can't end while the terminal's buffer is full.
