@@ -5,7 +5,7 @@ import ./mountain { rock_moves_per_year, seeds_per_year }
 
 const story = [
   "Grow a tree 2 m tall on the summit. The wind blows uphill, from the left, and scours any shoot that sticks out of the snow. A drift shelters a seedling, but one that lasts too long leaves it no summer.",
-  "The map shows a usual year. Plant where it's green. On bare soil, first set a rock just downhill, to catch the snow. After 30 years a tree has made soil farther up, and its drift can shelter the next generation. Plant in ribbons across the slope, since only a wall of trees will calm the wind.",
+  "The map shows a usual year. Plant where it's green. On bare soil, first set a rock just downhill, to catch the snow. After 30 years a tree has made soil farther up, and its drift can shelter the next generation. Plant in ribbons across the slope, since only a wall of trees will calm the wind. A tall ribbon buries what's just above it, so leave room below the summit.",
 ]
 
 const keys: List<(Text, Text)> = [
