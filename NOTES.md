@@ -12,3 +12,15 @@
 4. I get a few seeds and a few rock moves each year, and no more. One that's refused costs me nothing.
 5. No rock ever appears or vanishes, and nothing that I do destroys a living tree.
 6. Careful play can raise the forest to the summit in a few centuries. Waiting can't.
+
+## Other rules
+- A year is a winter and then a summer. Play begins in 2000, with a forest at the foot that has really been grown since 1910.
+- Seeds and rock moves that aren't used in a year are lost. A rock can be carried any distance.
+- The tree line is the highest living tree of 2 m or more, so it can fall as well as rise. The summit is the last three steps.
+- A shoot needs 30 days uncovered before it begins to grow. Summers are shorter, and the wind stronger, higher up.
+- A tree dies if a winter takes all of its branches, if it has too many empty rings in a row (two for a seedling, and up to eight), or of old age, at 300 to 500 years.
+- A dead tree stands, with its rings, for about as long as it lived, up to 40 years. A seed or a rock can replace it sooner.
+- Trees spread a little by themselves: tall ones by cones after a long summer, and low ones by rooting a branch.
+- Soil is never lost. A living tree can't be removed, so ground that its drift buries stays buried while it stands, even on the summit.
+- The map and the picture show a usual year with everything standing as it does now. Real years vary around that.
+- Running years wait while a rock is lifted or another screen is open, and stop when the soil reaches a new height or the summit is won.
