@@ -88,44 +88,22 @@ fn cover_mark(plot: Plot) -> Mark? {
 
 fn draw_key(edit frame: Frame, left: Int) {
   snow = ground(true, :late).background
-  for row, form in Form.all {
-    draw_key_entry(
-      edit frame,
-      left,
-      row,
-      Ground { mark: tree_mark(form), background: snow },
-      form.name,
-    )
-  }
+  var covers = Form.all.map(form => (Ground { mark: tree_mark(form), background: snow }, form.name))
+  covers.push((Ground { mark: rock_mark, background: snow }, "rock"))
+  draw_key_column(edit frame, left, covers)
 
-  draw_key_entry(
-    edit frame,
-    left,
-    Form.all.size,
-    Ground { mark: rock_mark, background: snow },
-    "rock",
-  )
   scree = ground(false, :exposed)
-  for row, outlook in Prospect.all {
-    draw_key_entry(edit frame, left + 11, row, ground(true, outlook), outlook.label)
-  }
-
-  draw_key_entry(edit frame, left + 11, Prospect.all.size, scree, "scree")
-  draw_key_entry(
-    edit frame,
-    left + 11,
-    Prospect.all.size + 1,
-    Ground { ..scree, mark: summit_mark },
-    "summit",
-  )
-  frame.put(left + 11, Prospect.all.size + 2, "→ wind", Style { dim: true })
+  var grounds = Prospect.all.map(outlook => (ground(true, outlook), outlook.label))
+  grounds.push((scree, "scree"))
+  grounds.push((Ground { ..scree, mark: summit_mark }, "summit"))
+  draw_key_column(edit frame, left + 11, grounds)
+  frame.put(left + 11, grounds.size, "→ wind", Style { dim: true })
 }
 
-fn draw_key_entry(edit frame: Frame, column: Int, row: Int, sample: Ground, name: Str) {
-  frame.put(column, row, sample.mark.glyph, Style {
-    color: sample.mark.color,
-    background: sample.background,
-  })
-
-  frame.put(column + 2, row, name, Style { dim: true })
+fn draw_key_column(edit frame: Frame, column: Int, entries: [(Ground, Str)]) {
+  for row, (sample, name) in entries {
+    style = Style { color: sample.mark.color, background: sample.background }
+    frame.put(column, row, sample.mark.glyph, style)
+    frame.put(column + 2, row, name, Style { dim: true })
+  }
 }

@@ -28,6 +28,7 @@ test "the screen opens on the old forest" {
   screen = game.press("")
   expect screen.contains("Year 2000   Tree line 3,0") and screen.contains("Seeds ●●●   Moves ●●")
   expect screen.count("▲") > 10
+  expect screen.contains(", seedling _ bare") and screen.contains("● rock     → wind")
 }
 
 test "the cursor stops at the edges" {
