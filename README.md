@@ -28,10 +28,10 @@ The map shows the whole mountain from above, with the snow of a usual winter. Th
 
 ## What's proved
 - Every living tree has exactly one ring for each year from its first until now, whether or not it grew. Each year adds one ring to every tree that began it alive, and changes none of its earlier rings.
-- Winter leaves every branch under the snow as it was, and shortens every branch that sticks out. Sticking out farther never makes the wind's cut smaller, and nor does thinner snow.
+- Winter leaves every branch under the snow as it was, and shortens every branch that sticks out. Each loses what the wind can take at its own height, or all of its length if the trunk is cut back below it. That cut is never smaller for sticking out farther, or for thinner snow.
 - No branch grows by more than a millimeter for each day that it was uncovered. Deeper snow never adds growing days, and a tree that's left with none has an empty ring. In a summer with any, a leader below full height grows, and so does a short branch.
 - You get three seeds and two rock moves a year. A seed is accepted whenever you have one and the spot is free soil, and a move whenever you have one, a rock and a free spot. Either uses up exactly one, and a refusal changes nothing.
 - Once the mountain is made, no rock appears or vanishes. Planting and moving rocks never harm a living tree directly, though they can change its snow.
 
 ## What's only tested
-Where the drifts form and how far the wind is calmed, how wide a ring is, when trees die, how they spread and make soil, and the shapes that they take. So are the keys and all that's drawn, including the rings. Whole games on a few mountains test that careful play reaches the summit and that waiting doesn't. The ranges of lengths, winds and days are checked as the game runs.
+Where the drifts form and how far the wind is calmed, that each tree is put through its own spot's winter and summer, how wide a ring is, when trees die, how they spread and make soil, and the shapes that they take. So are the keys and all that's drawn, including the rings. Whole games on a few mountains test that careful play reaches the summit and that waiting doesn't. The ranges of lengths, winds and days are checked as the game runs.
