@@ -48,6 +48,11 @@ pub fn Site.days_uncovered(self, height: Length) -> Days {
   claim if height >= @snow { result == @summer }
   claim if @snow - height >= @summer * melt_per_day { result == 0 }
 
+  // They're the days that end with the snow below this height, and no others.
+  claim every day in 1..=@summer {
+    if height > 0 { (day > @summer - result) == (@snow_on(day) < height) }
+  }
+
   cover = max(@snow - height, 0)
   max(@summer - cover / melt_per_day, 0)
 }
@@ -55,6 +60,7 @@ pub fn Site.days_uncovered(self, height: Length) -> Days {
 pub fn Site.growing_days(self, height: Length) -> Days {
   claim result <= @days_uncovered(height)
   claim (result > 0) == (@days_uncovered(height) > budding_days)
+  claim if result > 0 { result + budding_days == @days_uncovered(height) }
 
   max(@days_uncovered(height) - budding_days, 0)
 }
@@ -67,6 +73,32 @@ pub proof fn sticking_out_farther_never_hurts_less(
 ) {
   require low <= high
   claim site.scour(low, facing) <= site.scour(high, facing)
+}
+
+pub proof fn only_the_part_above_the_snow_counts(site: Site, height: Length, facing: Facing) {
+  require height >= site.snow
+  claim site.scour(height, facing) == Site { ..site, snow: 0 }.scour(height - site.snow, facing)
+}
+
+// Rounding can hide a small difference, but not this one, even in the lightest wind that blows.
+pub proof fn half_a_meter_farther_hurts_more(
+  site: Site,
+  low: Length,
+  high: Length,
+  facing: Facing,
+) {
+  require site.wind >= 5 and low >= site.snow and high >= low + 500
+  claim site.scour(low, facing) < site.scour(high, facing)
+}
+
+pub proof fn stronger_wind_never_hurts_less(
+  site: Site,
+  stronger: Wind,
+  height: Length,
+  facing: Facing,
+) {
+  require stronger >= site.wind
+  claim Site { ..site, wind: stronger }.scour(height, facing) >= site.scour(height, facing)
 }
 
 pub proof fn deeper_snow_trades_summer_for_shelter(
