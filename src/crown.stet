@@ -44,7 +44,37 @@ pub fn Crown.fence_height(self) -> Length {
   min(@height, thickness * 2 / 3)
 }
 
+// The rules of the two seasons, for the claims here and on a tree's whole year. They're kept apart
+// from the code that they check.
+
+// The leader is cut back, but never below the snow. A branch above the cut goes with it, and any
+// other loses what the wind can take at its own height.
+pub spec fn Crown.wintered(self, site: Site) -> Crown {
+  height = max(@height - site.scour(@height, :leader), min(@height, site.snow))
+  Crown { height, branches: @branches.map(branch => branch.wintered(site, height)) }
+}
+
+spec fn Branch.wintered(self, site: Site, tree_height: Length) -> Branch {
+  length = if @height > tree_height { 0 } else { max(@length - site.scour(@height, @facing), 0) }
+  Branch { ..self, length, lost: @length - length }
+}
+
+// The leader gains 4 mm for every 5 of its growing days, and a branch 1 mm for every 2 of its own.
+// Both round up, and stop at full size.
+pub spec fn Crown.grown(self, site: Site) -> Crown {
+  room = max(max_height - @height, 0)
+  height = @height + min((4 * site.growing_days(@height) + 4) / 5, room)
+  Crown { height, branches: @branches.map(branch => branch.grown(site, height)) }
+}
+
+spec fn Branch.grown(self, site: Site, tree_height: Length) -> Branch {
+  room = if @height > tree_height { 0 } else { max(@full_length(tree_height) - @length, 0) }
+  Branch { ..self, length: @length + min((site.growing_days(@height) + 1) / 2, room) }
+}
+
 pub fn Crown.endure_winter(edit self, site: Site) {
+  claim self == (old self).wintered(site)
+
   // What's under the snow is safe, and whatever sticks out is cut back.
   claim if old @height <= site.snow {
     @height == old @height
@@ -78,6 +108,8 @@ fn Branch.after_winter(self, site: Site, tree_height: Length) -> Branch {
 }
 
 pub fn Crown.grow(edit self, site: Site) {
+  claim self == (old self).grown(site)
+
   // Nothing shrinks in summer, and nothing grows by more than its own days in the open allow.
   claim old @height <= @height <= old @height + site.growing_days(old @height)
   claim @branches.size == (old @branches).size
@@ -108,6 +140,8 @@ fn Branch.after_summer(self, site: Site, tree_height: Length) -> Branch {
 // Branches are longer the farther they are below the tip, which makes a sheltered tree a cone.
 // They stream out farther in the lee.
 fn Branch.full_length(self, tree_height: Length) -> Int {
+  claim if @height <= tree_height { result >= 150 }
+
   in_cone = (if @facing is :lee { 350 } else { 150 }) + (tree_height - @height) / 5
   if @height >= creeping_height { return in_cone }
   max(in_cone, if @facing is :lee { longest_branch } else { longest_branch / 2 })
@@ -116,4 +150,22 @@ fn Branch.full_length(self, tree_height: Length) -> Int {
 // A shoot that's already past its limit, as when the leader above it was cut back, stays as it is.
 fn lengthened(length: Length, growth: Size, limit: Int) -> Length {
   max(length, min(length + growth, limit))
+}
+
+pub proof fn deeper_snow_never_adds_growth(crown: Crown, site: Site, deeper: Length) {
+  require deeper >= site.snow
+
+  spec usual = crown.grown(site)
+  spec buried = crown.grown(Site { ..site, snow: deeper })
+  claim buried.height <= usual.height
+  claim every i, branch in buried.branches { branch.length <= usual.branches[i].length }
+}
+
+pub proof fn deeper_snow_never_adds_damage(crown: Crown, site: Site, deeper: Length) {
+  require deeper >= site.snow
+
+  spec usual = crown.wintered(site)
+  spec buried = crown.wintered(Site { ..site, snow: deeper })
+  claim buried.height >= usual.height
+  claim every i, branch in buried.branches { branch.length >= usual.branches[i].length }
 }

@@ -34,6 +34,14 @@ test "a single growing day is enough to grow" {
   expect crown.height == 81 and crown.length_at(80, :lee) == 31
 }
 
+test "a longer summer gives more growth" {
+  (summer, leader, branch) = each((30, 0, 0), (40, 8, 5), (100, 56, 35), (145, 92, 58))
+  var crown = Crown.sprout()
+  crown.grow(Site { snow: 0, wind: 1, summer })
+  expect crown.height == 80 + leader
+  expect crown.length_at(80, each(Facing.windward, Facing.lee)) == 30 + branch
+}
+
 test "in the full wind a tree creeps along under the snow, as a mat" {
   crown = grown_at(Site { snow: 350, wind: 100, summer: 90 }, 100)
   expect crown.height < 700
