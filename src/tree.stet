@@ -54,10 +54,37 @@ pub fn Tree.is_creeping(self) -> Bool {
   @crown.height < tallest_creeper and @crown.branches.any(branch => branch.length >= rooting_length)
 }
 
+// Says that this is what `was` became in a year at this site. The winter always comes, and only a
+// tree that dies misses the summer.
+pub spec fn Tree.has_lived_year(self, was: Tree, site: Site) -> Bool {
+  in_spring = was.crown.wintered(site)
+  @crown == (if @is_alive() { in_spring.grown(site) } else { in_spring })
+    and @rings.size == was.rings.size + 1
+    and @lifespan == was.lifespan
+    and @has_due_fate(in_spring)
+}
+
+// A tree lives unless it's stripped, starved or too old, and its epitaph says which.
+spec fn Tree.has_due_fate(self, in_spring: Crown) -> Bool {
+  is_stripped = every branch in in_spring.branches { branch.length == 0 }
+  first_lean = @rings.size - min(2 + @rings.size / 8, 8)
+  is_starved = first_lean >= 0 and every i in first_lean..@rings.size { @rings[i].width == 0 }
+  was_always_scoured = is_starved
+    and every i in first_lean..@rings.size { @rings[i].percent_scoured > 0 }
+
+  match @death {
+    none => not is_stripped and not is_starved and @rings.size < @lifespan
+    some(:scoured) => is_stripped or was_always_scoured
+    some(:smothered) => not is_stripped and is_starved and not was_always_scoured
+    some(:old_age) => not is_stripped and not is_starved and @rings.size >= @lifespan
+  }
+}
+
 // Takes the tree through a winter and the summer after it.
 pub fn Tree.live_year(edit self, site: Site) {
   proved require @is_alive()
 
+  claim @has_lived_year(old self, site)
   claim @rings.size == (old @rings).size + 1
   claim if site.growing_days(@crown.height) == 0 { @rings[@rings.size - 1].width == 0 }
 

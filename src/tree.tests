@@ -35,6 +35,19 @@ test "a gale leaves a narrow ring" {
   expect (calm.width, gale.width) == (142, 102)
 }
 
+// Returns the height, and then the lengths of the two lowest branches.
+fn Tree.size(self) -> (Int, Int, Int) {
+  (@crown.height, @crown.branches[0].length, @crown.branches[1].length)
+}
+
+test "a year is a winter and then a summer" {
+  first = Site { snow: 80, wind: 20, summer: 100 }
+  expect after([first]).size() == (136, 65, 65)
+
+  // Thinner snow costs it 8, 23 and 4 mm, and then 20 growing days add 16, 10 and 10.
+  expect after([first, Site { snow: 50, wind: 20, summer: 50 }]).size() == (144, 52, 71)
+}
+
 test "a seedling dies on bare ground, and under a drift that outlasts two summers" {
   expect after([bare, sheltered]).death == :scoured and after([bare, sheltered]).age() == 1
   expect after([deep_drift, deep_drift]).death == :smothered
