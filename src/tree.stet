@@ -37,6 +37,8 @@ pub type Tree {
 }
   // No year is skipped or recorded twice, and no ring ever changes.
   claim every i, ring in @rings { ring.year == @first_year + i }
+  // A living tree has some foliage, which its next ring is measured against.
+  claim if @death is none { @crown.branches.sum(branch => branch.length) > 0 }
   claim every method {
     (old @rings).is_prefix_of(@rings) and @first_year == old @first_year
   }
@@ -60,8 +62,21 @@ pub spec fn Tree.has_lived_year(self, was: Tree, site: Site) -> Bool {
   in_spring = was.crown.wintered(site)
   @crown == (if @is_alive() { in_spring.grown(site) } else { in_spring })
     and @rings.size == was.rings.size + 1
+    and was.rings.is_prefix_of(@rings)
+    and @rings[was.rings.size].is_record_of(was.crown, in_spring, site)
     and @lifespan == was.lifespan
     and @has_due_fate(in_spring)
+}
+
+// A ring is true to its year. The share that was scoured rounds up, and the width rounds down.
+spec fn Ring.is_record_of(self, in_autumn: Crown, in_spring: Crown, site: Site) -> Bool {
+  had = in_autumn.branches.sum(branch => branch.length)
+  lost = had - in_spring.branches.sum(branch => branch.length)
+  food = in_spring.branches.sum(branch => branch.length * site.growing_days(branch.height))
+  @snow == site.snow
+    and @days_uncovered == site.days_uncovered(in_spring.height)
+    and (@percent_scoured - 1) * had < 100 * lost <= @percent_scoured * had
+    and @width * had <= max(3 * food - 700 * lost, 0) < (@width + 1) * had
 }
 
 // A tree lives unless it's stripped, starved or too old, and its epitaph says which.
@@ -88,6 +103,18 @@ pub fn Tree.live_year(edit self, site: Site) {
   claim @rings.size == (old @rings).size + 1
   claim if site.growing_days(@crown.height) == 0 { @rings[@rings.size - 1].width == 0 }
 
+  // A ring never hides damage, or blames the wind for a year in which it took nothing.
+  spec newest = (old @rings).size
+  spec was_hidden = every was in (old @crown).branches {
+    was.length == 0 or was.height <= site.snow
+  }
+
+  claim (@rings[newest].percent_scoured == 0) == was_hidden
+  claim @rings[newest].percent_scoured <= 100
+
+  // Nor is it empty after a year of shelter and sun.
+  claim if was_hidden and site.growing_days(0) > 0 { @rings[newest].width > 0 }
+
   // Over the whole year, a branch under the snow loses nothing, and none outgrows its days.
   claim every i, was in (old @crown).branches {
     if was.height <= site.snow { @crown.branches[i].length >= was.length }
@@ -99,7 +126,7 @@ pub fn Tree.live_year(edit self, site: Site) {
 
   foliage_in_autumn = @crown.foliage()
   @crown.endure_winter(site)
-  ring = ring_for(@first_year + @age(), @crown, foliage_in_autumn, site)
+  ring = ring_for(@first_year + @rings.size, @crown, foliage_in_autumn, site)
   @rings.push(ring)
   @death = cause_of_death(@crown, @rings, @lifespan)
   if @is_alive() { @crown.grow(site) }

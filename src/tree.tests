@@ -18,6 +18,20 @@ test "a ring records its year" {
     == [Ring { year: 2000, width: 144, snow: 350, days_uncovered: 78, percent_scoured: 0 }]
 }
 
+test "a ring records the days that the tip was uncovered" {
+  // The tip is at 136 mm, so it thaws four days before the branches at 80 do.
+  first = Site { snow: 80, wind: 20, summer: 100 }
+  expect after([first, Site { snow: 376, wind: 20, summer: 100 }]).rings[1]
+    == Ring { year: 2001, width: 138, snow: 376, days_uncovered: 80, percent_scoured: 0 }
+}
+
+test "a ring records the share of the branches that the wind took" {
+  // It takes 27 mm of 130, and mending that leaves little of what the other 103 made.
+  first = Site { snow: 80, wind: 20, summer: 100 }
+  expect after([first, Site { snow: 50, wind: 20, summer: 100 }]).rings[1]
+    == Ring { year: 2001, width: 21, snow: 50, days_uncovered: 100, percent_scoured: 21 }
+}
+
 test "a year with no growth has a ring too" {
   tree = after([sheltered, deep_drift, sheltered])
   expect tree.rings.map(ring => (ring.year, ring.width > 0))
