@@ -33,18 +33,66 @@ const full_windbreak = 2200
 const days_beside_rock = 10
 
 // What the air in one lane carries on to the next step.
-data Wake { drift: Size = 0, calm: Size = calm_from_valley }
+data Wake { drift: Drift = 0, calm: Calm = calm_from_valley }
+type Drift = Int where 0 <= it <= deepest_drift
+type Calm = Int where 0 <= it <= greatest_calm
+
+// Says that a site has this year's weather, as the spot at this index feels it. The summer is
+// exact, but the snow and the wind only have bounds.
+pub spec fn is_site_of(site: Site, index: Int, obstacles: [Obstacle], weather: Weather) -> Bool {
+  step = index / lanes
+  from_rocks = if touches_rock(index, obstacles) { 10 } else { 0 }
+  hollow = obstacles.get(index)?.hollow else 0
+  least_snow = hollow + drift_behind(obstacles.get(index - lanes)?.fence else 0)
+  site.summer == weather.summer - step / 3 + from_rocks
+    and is_snow_between(site.snow, least_snow, hollow + deepest_drift, weather)
+    and is_wind_of(site.wind, step, weather)
+}
+
+spec fn touches_rock(index: Int, obstacles: [Obstacle]) -> Bool {
+  any other, obstacle in obstacles {
+    obstacle.is_rock
+      and (other / lanes - index / lanes).abs() <= 1
+      and (other % lanes - index % lanes).abs() <= 1
+  }
+}
+
+// Returns the least snow that a fence leaves on the spot just uphill of it, in a usual year.
+spec fn drift_behind(fence: Int) -> Int { max(min(fence, 300 + fence * 4 / 10) - drift_taper, 0) }
+
+spec fn is_snow_between(snow: Int, least: Int, most: Int, weather: Weather) -> Bool {
+  least * weather.snowfall / 100 <= snow <= most * weather.snowfall / 100
+}
+
+// Nothing makes the wind stronger than in the open, or blocks more than 85% of it.
+spec fn is_wind_of(wind: Int, step: Int, weather: Weather) -> Bool {
+  in_the_open = (55 + 45 * step / (steps - 1)) * weather.storminess
+  in_the_open * 15 / 10_000 <= wind <= in_the_open / 100
+}
 
 // Takes an obstacle for each spot, and returns the conditions at each.
 pub fn sites(obstacles: [Obstacle], weather: Weather) -> List<Site> {
   require obstacles.size == spot_count
   claim result.size == spot_count
+  claim every index, site in result { is_site_of(site, index, obstacles, weather) }
 
   var found = List<Site>(), wakes = List.filled(lanes, Wake {})
   for step in 0..steps {
+    invariant found.size == step * lanes and wakes.size == lanes
+    invariant every index, site in found { is_site_of(site, index, obstacles, weather) }
+    invariant every lane, wake in wakes {
+      carries_drift(wake, (step - 1) * lanes + lane, obstacles)
+    }
+
     row = obstacles[step * lanes..(step + 1) * lanes]
     var next_wakes = List<Wake>()
     for lane, obstacle in row {
+      invariant found.size == step * lanes + lane and next_wakes.size == lane
+      invariant every index, site in found { is_site_of(site, index, obstacles, weather) }
+      invariant every done, wake in next_wakes {
+        carries_drift(wake, step * lanes + done, obstacles)
+      }
+
       // The lanes at the edges stand in for their own missing neighbors.
       left = max(lane - 1, 0)
       right = min(lane + 1, lanes - 1)
@@ -65,7 +113,14 @@ pub fn sites(obstacles: [Obstacle], weather: Weather) -> List<Site> {
   found
 }
 
+spec fn carries_drift(wake: Wake, index: Int, obstacles: [Obstacle]) -> Bool {
+  max(wake.drift - drift_taper, 0) >= drift_behind(obstacles.get(index)?.fence else 0)
+}
+
 fn days_from_rocks(obstacles: [Obstacle], spot: Spot) -> Size {
+  proved require obstacles.size == spot_count
+  claim result == if touches_rock(spot.index(), obstacles) { 10 } else { 0 }
+
   for uphill in -1..=1 {
     for across in -1..=1 {
       if spot.moved(uphill, across) is some(near) and obstacles[near.index()].is_rock {
@@ -85,11 +140,11 @@ fn arriving(ahead: Wake, left: Wake, right: Wake) -> Wake {
 }
 
 // Some snow also settles at the foot of a fence, and a little beside it.
-fn caught_snow(wake: Wake, fence: Fence, fence_beside: Fence) -> Size {
+fn caught_snow(wake: Wake, fence: Fence, fence_beside: Fence) -> Drift {
   max(wake.drift, max(min(fence / 2, 600), min(fence_beside / 3, 400)))
 }
 
-fn leaving(wake: Wake, fence: Fence, caught: Size) -> Wake {
+fn leaving(wake: Wake, fence: Fence, caught: Drift) -> Wake {
   // A low fence fills its lee to the top, and a tall one doesn't. One that stands in another's
   // drift makes that deeper.
   own_drift = min(fence, 300 + fence * 4 / 10)
@@ -101,7 +156,9 @@ fn leaving(wake: Wake, fence: Fence, caught: Size) -> Wake {
 }
 
 // The open wind is nearly twice as strong at the summit as at the foot.
-fn wind_at(step: Step, calm: Size, weather: Weather) -> Wind {
+fn wind_at(step: Step, calm: Calm, weather: Weather) -> Wind {
+  claim is_wind_of(result, step, weather)
+
   in_the_open = 55 + 45 * step / (steps - 1)
   in_the_open * (1000 - calm) * weather.storminess / 100_000
 }
