@@ -22,6 +22,7 @@ pub data Branch { height: Length, facing: Facing, length: Length = 0, lost: Leng
 pub fn Branch.whorl(self) -> Size { @height / whorl_spacing }
 
 pub type Crown { pub readonly height: Length, pub readonly branches: List<Branch> }
+  claim @height <= max_height
   // No branch hangs in the air above the trunk.
   claim every branch in @branches { branch.height <= @height or branch.length == 0 }
 
@@ -40,6 +41,8 @@ pub fn Crown.foliage(self) -> Int { @branches.sum(branch => branch.length) }
 
 // Returns the height of a solid fence that would stop as much snow. A thin tree lets most through.
 pub fn Crown.fence_height(self) -> Length {
+  claim result <= @height
+
   thickness = @branches.sum(branch => min(branch.length, whorl_spacing))
   min(@height, thickness * 2 / 3)
 }

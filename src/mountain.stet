@@ -131,6 +131,11 @@ fn Plot.fence(self) -> Fence {
 
 // Returns what each spot would have in this weather, with everything standing as it does now.
 pub fn Mountain.sites(self, weather: Weather) -> List<Site> {
+  claim result.size == spot_count
+  claim every index, site in result {
+    drifts.is_site_of(site, index, obstacles_in(@plots), weather)
+  }
+
   obstacles = @plots.map(plot => Obstacle {
     hollow: plot.hollow,
     fence: plot.fence(),
@@ -138,6 +143,21 @@ pub fn Mountain.sites(self, weather: Weather) -> List<Site> {
   })
 
   drifts.sites(obstacles, weather)
+}
+
+// A dead tree stops only a little snow.
+spec fn obstacles_in(plots: [Plot]) -> [Obstacle] {
+  claim result.size == plots.size
+
+  plots.map(plot => match plot.cover {
+    :open => Obstacle { hollow: plot.hollow }
+    :rock => Obstacle { hollow: plot.hollow, fence: rock_height, is_rock: true }
+    :tree(tree) if tree.death is none => Obstacle {
+      hollow: plot.hollow,
+      fence: tree.crown.fence_height(),
+    }
+    :tree(snag) => Obstacle { hollow: plot.hollow, fence: snag.crown.height / 5 }
+  })
 }
 
 // Returns the highest step that has a tall tree on it.
@@ -155,6 +175,12 @@ pub fn Mountain.pass_year(edit self) {
   // Each tree that was alive is still there, with the rings that it had and one more.
   claim every i, plot in old @plots { has_one_more_ring(plot, @plots[i]) }
 
+  // The year has new weather, and each tree has lived through what that brought to its own spot.
+  claim Climate.next_year.calls.size == 1 and Climate.next_year.calls[0].result == @last_weather
+  claim every i, site in (old self).sites(@last_weather) {
+    has_lived_year((old @plots)[i], @plots[i], site)
+  }
+
   @last_weather = @climate.next_year(edit @rng)
   sites = @sites(@last_weather)
   for i, edit plot in @plots { plot.live_year(@year, sites[i]) }
@@ -170,6 +196,12 @@ spec fn has_one_more_ring(before: Plot, after: Plot) -> Bool {
       and now.first_year == was.first_year
       and now.rings.size == was.rings.size + 1
       and was.rings.is_prefix_of(now.rings)
+  }
+}
+
+spec fn has_lived_year(before: Plot, after: Plot, site: Site) -> Bool {
+  if before.cover is :tree(was) and was.is_alive() {
+    after.cover is :tree(now) and now.has_lived_year(was, site)
   }
 }
 

@@ -34,13 +34,66 @@ test "a dead tree gets no more rings, and rots away" {
 }
 
 // Returns a mountain whose only tree is a new seedling at this spot, in a hollow.
-fn with_one_seedling(spot: Spot) -> Mountain {
+fn with_one_seedling(spot: Spot, seed: Int = 1) -> Mountain {
   var plots = List.filled(spot_count, Plot { hollow: 10, has_soil: false })
   plots[spot.index()] = Plot { hollow: 300, has_soil: true }
-  var mountain = Mountain { year: 2000, plots, rng: random.new(1) }
+  var mountain = Mountain { year: 2000, plots, rng: random.new(seed) }
   mountain.sow(spot)
   mountain
 }
+
+fn Mountain.tree_at(self, spot: Spot) -> Tree {
+  :tree(tree) = @plot(spot).cover else panic("there's no tree there")
+  tree
+}
+
+test "a first ring has that year's snow and summer, and ten days more beside a rock" (seed: Int) {
+  spot = Spot { step: 30, lane: 3 }
+  var mountain = with_one_seedling(spot, seed)
+
+  // The rock is uphill, so it doesn't change the seedling's snow.
+  has_rock = each(false, true)
+  if has_rock {
+    mountain.plots[Spot { step: 31, lane: 4 }.index()].cover = :rock
+  }
+
+  mountain.pass_year()
+
+  ring = mountain.tree_at(spot).rings[0]
+  summer = mountain.last_weather.summer - 10 + if has_rock { 10 } else { 0 }
+  expect ring.snow == 320 * mountain.last_weather.snowfall / 100
+  expect ring.days_uncovered == summer - (ring.snow - 80) / 12
+}
+
+test "gales and short summers mark a tree's rings" {
+  spot = Spot { step: 10, lane: 3 }
+  var mountain = with_one_seedling(spot), years = List<(Weather, tree.Ring)>()
+  for _ in 0..40 { mountain.pass_year() }
+  for age in 40..140 {
+    mountain.pass_year()
+    years.push((mountain.last_weather, mountain.tree_at(spot).rings[age]))
+  }
+
+  gales = years.filter_map(((year, ring)) => if year.storminess > 150 {
+    ring.percent_scoured
+  } else {
+    none
+  })
+
+  calms = years.filter_map(((year, ring)) => if year.storminess < 85 {
+    ring.percent_scoured
+  } else {
+    none
+  })
+
+  expect (mean(gales), mean(calms)) == (6, 3)
+
+  short = years.filter_map(((year, ring)) => if year.summer < 90 { ring.width } else { none })
+  long = years.filter_map(((year, ring)) => if year.summer > 110 { ring.width } else { none })
+  expect mean(long) > 2 * mean(short)
+}
+
+fn mean(values: [Size]) -> Int { values.sum() / values.size }
 
 test "a tree makes soil in its lee in its thirtieth year" {
   var mountain = with_one_seedling(Spot { step: 20, lane: 3 })

@@ -59,6 +59,7 @@ pub fn Tree.is_creeping(self) -> Bool {
 // Says that this is what `was` became in a year at this site. The winter always comes, and only a
 // tree that dies misses the summer.
 pub spec fn Tree.has_lived_year(self, was: Tree, site: Site) -> Bool {
+  opaque
   in_spring = was.crown.wintered(site)
   @crown == (if @is_alive() { in_spring.grown(site) } else { in_spring })
     and @rings.size == was.rings.size + 1
