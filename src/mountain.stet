@@ -53,6 +53,12 @@ pub type Mountain {
   claim every plot in @plots { plot.has_rings_until(@year) }
   // No rock appears or vanishes.
   claim every method { rocks_in(@plots) == rocks_in(old @plots) }
+  // Soil is never lost, and the ground keeps its shape.
+  claim every method {
+    every i, was in old @plots {
+      @plots[i].hollow == was.hollow and (@plots[i].has_soil or not was.has_soil)
+    }
+  }
   // Only a new year brings more seeds and moves.
   claim @seeds_left <= seeds_per_year and @rock_moves_left <= rock_moves_per_year
   claim every method except [pass_year] {
@@ -103,8 +109,12 @@ fn Mountain.sow(edit self, spot: Spot) {
 
 spec fn only_seedlings_are_new(before: [Plot], after: [Plot]) -> Bool {
   every i, was in before {
-    after[i].cover == was.cover or (was.cover is :open and after[i].cover is :tree(_))
+    after[i].cover == was.cover or (was.cover is :open and after[i].has_new_seedling())
   }
+}
+
+spec fn Plot.has_new_seedling(self) -> Bool {
+  @has_soil and @cover is :tree(tree) and tree.is_sprout()
 }
 
 fn Mountain.sprout_at(edit self, spot: Spot) {
@@ -162,11 +172,28 @@ spec fn obstacles_in(plots: [Plot]) -> [Obstacle] {
 
 // Returns the highest step that has a tall tree on it.
 pub fn Mountain.tree_line(self) -> Step? {
+  claim every index, plot in @plots {
+    if plot.has_tree_of_two_meters() { result is some(line) and index / lanes <= line }
+  }
+
+  claim if result is some(line) {
+    any index, plot in @plots { plot.has_tree_of_two_meters() and index / lanes == line }
+  }
+
   index = try @plots.find_last_where(plot => plot.cover is :tree(tree) and tree.is_tall())
   Spot.at(index).step
 }
 
-pub fn Mountain.is_summit_forested(self) -> Bool { @tree_line() is some(step) and step >= summit }
+pub fn Mountain.is_summit_forested(self) -> Bool {
+  claim result
+    == any index, plot in @plots { plot.has_tree_of_two_meters() and index / lanes >= 57 }
+
+  @tree_line() is some(step) and step >= summit
+}
+
+spec fn Plot.has_tree_of_two_meters(self) -> Bool {
+  @cover is :tree(tree) and tree.death is none and tree.crown.height >= 2000
+}
 
 pub fn Mountain.pass_year(edit self) {
   claim @year == old @year + 1
@@ -180,6 +207,10 @@ pub fn Mountain.pass_year(edit self) {
   claim every i, site in (old self).sites(@last_weather) {
     has_lived_year((old @plots)[i], @plots[i], site)
   }
+
+  // Rocks stay where they are, and a dead tree stays as it was until it rots. Any other tree is
+  // new.
+  claim every i, plot in old @plots { has_stood_for_year(plot, @plots[i], old @year) }
 
   @last_weather = @climate.next_year(edit @rng)
   sites = @sites(@last_weather)
@@ -202,6 +233,19 @@ spec fn has_one_more_ring(before: Plot, after: Plot) -> Bool {
 spec fn has_lived_year(before: Plot, after: Plot, site: Site) -> Bool {
   if before.cover is :tree(was) and was.is_alive() {
     after.cover is :tree(now) and now.has_lived_year(was, site)
+  }
+}
+
+spec fn has_stood_for_year(before: Plot, after: Plot, year: Int) -> Bool {
+  is_cleared = after.cover is :open or after.has_new_seedling()
+  match before.cover {
+    :open => is_cleared
+    :rock => after.cover is :rock
+    :tree(tree) if tree.death is none => true
+    :tree(snag) => {
+      is_rotten = year > snag.first_year + snag.rings.size + min(snag.rings.size, 40)
+      if is_rotten { is_cleared } else { after.cover == before.cover }
+    }
   }
 }
 

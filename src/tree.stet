@@ -47,6 +47,10 @@ pub fn Tree.sprout(year: Int, lifespan: Size) -> Tree {
   Tree { first_year: year, lifespan, crown: Crown.sprout() }
 }
 
+pub spec fn Tree.is_sprout(self) -> Bool {
+  @death is none and @rings.is_empty() and @crown == Crown.sprout()
+}
+
 pub fn Tree.is_alive(self) -> Bool { @death is none }
 pub fn Tree.age(self) -> Size { @rings.size }
 pub fn Tree.is_tall(self) -> Bool { @is_alive() and @crown.height >= tall_height }

@@ -18,6 +18,11 @@ pub fn Mountain.plant(edit self, spot: Spot) {
     @seeds_left == old @seeds_left - 1 and @plot(spot).has_living_tree()
   }
 
+  // It makes one seedling, and changes nothing else on the ground.
+  claim if succeeds { @plot(spot).has_new_seedling() }
+  claim every i, plot in old @plots { i == spot.index() or @plots[i] == plot }
+  claim @year == old @year and @rock_moves_left == old @rock_moves_left
+
   claim keeps_living_trees(old @plots, @plots)
 
   if @seeds_left == 0 { fail Refusal.no_seeds }
@@ -42,6 +47,14 @@ pub fn Mountain.move_rock(edit self, from: Spot, to: Spot) {
       and @plot(from).cover is :open
       and @plot(to).cover is :rock
   }
+
+  // It changes nothing else on the ground.
+  claim every i, plot in old @plots {
+    @plots[i].has_soil == plot.has_soil
+      and (i == from.index() or i == to.index() or @plots[i] == plot)
+  }
+
+  claim @year == old @year and @seeds_left == old @seeds_left
 
   claim keeps_living_trees(old @plots, @plots)
 
