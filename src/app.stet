@@ -22,6 +22,16 @@ pub type App {
   pub readonly notice: Text = "",
   pub readonly summit_year: Int? = none,
 }
+  // Only work and time change the mountain, so looking around or lifting a rock costs nothing.
+  claim every method except [plant, lift_or_set_rock, set_rock, pass_years] {
+    identical(@mountain, old @mountain)
+  }
+  // A lifted rock is still on the mountain, and there's a move left for it.
+  claim if @lifted is some(from) {
+    @mountain.plot(from).cover is :rock and @mountain.rock_moves_left > 0
+  }
+  // A win is never taken back.
+  claim every method { old @summit_year is none or @summit_year == old @summit_year }
 
 pub fn App.new(seed: Int) -> App {
   mountain = Mountain.new(seed)
@@ -65,12 +75,41 @@ pub fn App.turn_season(edit self) {
 }
 
 pub fn App.plant(edit self) {
+  spec was = old @mountain
+  spec plot = was.plot(old @cursor)
+  claim if was.seeds_left > 0 and plot.has_soil and plot.is_free() {
+    @plot().has_living_tree()
+      and @mountain.seeds_left == was.seeds_left - 1
+      and @mountain.rock_moves_left == was.rock_moves_left
+      and @mountain.year == was.year
+  } else {
+    identical(@mountain, was)
+  }
+
   @lifted = none
   @notice = "You plant a seed."
   @mountain.plant(@cursor) catch refusal { @notice = refusal.message }
 }
 
 pub fn App.lift_or_set_rock(edit self) {
+  spec was = old @mountain
+  claim if old @lifted is some(from) and was.plot(old @cursor).is_free() {
+    @plot().cover is :rock
+      and @mountain.plot(from).cover is :open
+      and @mountain.rock_moves_left == was.rock_moves_left - 1
+      and @mountain.seeds_left == was.seeds_left
+      and @mountain.year == was.year
+  } else {
+    identical(@mountain, was)
+  }
+
+  // Any rock can be lifted while there's a move left.
+  claim if old @lifted is none
+      and was.plot(old @cursor).cover is :rock
+      and was.rock_moves_left > 0 {
+    @lifted == @cursor
+  }
+
   {
     match @lifted {
       none => @lift_rock()
@@ -126,6 +165,9 @@ pub fn App.return_to_slope(edit self) { @screen = :slope }
 pub fn App.start_or_stop(edit self) { @is_running = not @is_running }
 
 pub fn App.pass_years(edit self, years: Size) {
+  claim @mountain.year == (old @mountain).year + years
+  claim if years > 0 and @mountain.is_summit_forested() { @summit_year is not none }
+
   (soil_before, trees_before) = (@mountain.soil_line(), @mountain.tree_line())
   had_summit = @summit_year is not none
   for _ in 0..years {
