@@ -1,5 +1,7 @@
 // The leader and branches of a tree. Nothing here aims at a shape: mats and flags are just what's
 // left when each shoot has been through its own winters and summers.
+must only panic explicitly
+
 import ./seasons { Facing, Length, Site }
 
 const max_height = 3200
@@ -14,6 +16,9 @@ const whorls = 16
 const creeping_height = 400
 const longest_branch = 1000
 
+// This is a bound for the proofs, as if every branch had the greatest Length.
+pub const most_foliage = 2 * whorls * 10_000
+
 // A branch is a bud, of no length, until the leader has reached its height. `lost` is the length
 // that last winter took from it.
 pub data Branch { height: Length, facing: Facing, length: Length = 0, lost: Length = 0 }
@@ -22,7 +27,7 @@ pub data Branch { height: Length, facing: Facing, length: Length = 0, lost: Leng
 pub fn Branch.whorl(self) -> Size { @height / whorl_spacing }
 
 pub type Crown { pub readonly height: Length, pub readonly branches: List<Branch> }
-  claim @height <= max_height
+  claim @height <= max_height and @branches.size == 2 * whorls
   // No branch hangs in the air above the trunk.
   claim every branch in @branches { branch.height <= @height or branch.length == 0 }
 
@@ -37,7 +42,11 @@ pub fn Crown.sprout() -> Crown {
 }
 
 // Returns the total length of the branches.
-pub fn Crown.foliage(self) -> Int { @branches.sum(branch => branch.length) }
+pub fn Crown.foliage(self) -> Int {
+  claim result == @branches.sum(branch => branch.length) and 0 <= result <= most_foliage
+
+  @branches.sum(branch => branch.length)
+}
 
 // Returns the height of a solid fence that would stop as much snow. A thin tree lets most through.
 pub fn Crown.fence_height(self) -> Length {
@@ -142,8 +151,9 @@ fn Branch.after_summer(self, site: Site, tree_height: Length) -> Branch {
 
 // Branches are longer the farther they are below the tip, which makes a sheltered tree a cone.
 // They stream out farther in the lee.
-fn Branch.full_length(self, tree_height: Length) -> Int {
-  claim if @height <= tree_height { result >= 150 }
+fn Branch.full_length(self, tree_height: Length) -> Length {
+  require @height <= tree_height
+  claim result >= 150
 
   in_cone = (if @facing is :lee { 350 } else { 150 }) + (tree_height - @height) / 5
   if @height >= creeping_height { return in_cone }
@@ -151,7 +161,7 @@ fn Branch.full_length(self, tree_height: Length) -> Int {
 }
 
 // A shoot that's already past its limit, as when the leader above it was cut back, stays as it is.
-fn lengthened(length: Length, growth: Size, limit: Int) -> Length {
+fn lengthened(length: Length, growth: Size, limit: Length) -> Length {
   max(length, min(length + growth, limit))
 }
 

@@ -4,6 +4,8 @@
 // calms the wind, and that reaches much farther. Between the two, a row of tall trees has a glade
 // behind it where nothing can live, and then the best ground on the mountain. So forests grow in
 // ribbons.
+must only panic explicitly
+
 import ./seasons { Length, Site, Wind }
 import ./spots { Spot, Step, lanes, spot_count, steps }
 import ./weather { Weather }

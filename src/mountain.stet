@@ -1,4 +1,6 @@
 // The whole mountain, and the passing of its years. What the player can do to it is in work.stet.
+must only panic explicitly
+
 part work
 
 import random { Rng }
@@ -27,7 +29,7 @@ const years_as_snag = 40
 // At these ages, a tree's fallen needles have made soil for this many steps in its lee. Seeds only
 // take in soil, so each generation has to wait for the one before it. The second reach is past the
 // end of the longest glade, so that a ribbon can't bury all the soil above it for good.
-table soil_reach(age: Size) -> Int? {
+table soil_reach(age: Size) -> u8? {
   30   => 9
   70   => 13
   else => none
@@ -41,7 +43,7 @@ pub data Plot { hollow: Hollow, has_soil: Bool, cover: Cover = :open }
 
 // `year` is the year that's about to begin, and `last_weather` is the one before's.
 pub type Mountain {
-  pub readonly year: Int,
+  pub readonly year: Size,
   pub readonly plots: List<Plot>,
   pub readonly last_weather: Weather = weather.usual,
   pub readonly seeds_left: Size = seeds_per_year,
@@ -214,7 +216,13 @@ pub fn Mountain.pass_year(edit self) {
 
   @last_weather = @climate.next_year(edit @rng)
   sites = @sites(@last_weather)
+
+  // Drawing the weather moved nothing on the ground.
+  prove sites == (old self).sites(@last_weather)
   for i, edit plot in @plots { plot.live_year(@year, sites[i]) }
+
+  // Each tree's year is over here, and spreading only adds seedlings.
+  prove every i, site in sites { has_lived_year((old @plots)[i], @plots[i], site) }
   @year += 1
   @spread()
   @seeds_left = seeds_per_year
@@ -231,7 +239,7 @@ spec fn has_one_more_ring(before: Plot, after: Plot) -> Bool {
 }
 
 spec fn has_lived_year(before: Plot, after: Plot, site: Site) -> Bool {
-  if before.cover is :tree(was) and was.is_alive() {
+  if before.cover is :tree(was) and was.death is none {
     after.cover is :tree(now) and now.has_lived_year(was, site)
   }
 }
@@ -249,7 +257,7 @@ spec fn has_stood_for_year(before: Plot, after: Plot, year: Int) -> Bool {
   }
 }
 
-fn Plot.live_year(edit self, year: Int, site: Site) {
+fn Plot.live_year(edit self, year: Size, site: Site) {
   :tree(tree) = edit @cover else return
   if tree.is_alive() { return tree.live_year(site) }
 
@@ -284,7 +292,7 @@ fn Mountain.spread_from(edit self, spot: Spot) {
   }
 }
 
-fn Mountain.make_soil(edit self, tree_spot: Spot, reach: Int) {
+fn Mountain.make_soil(edit self, tree_spot: Spot, reach: u8) {
   claim every i, was in old @plots { @plots[i].cover == was.cover }
 
   for across in -3..=3 {

@@ -1,4 +1,5 @@
 // What a winter takes from one shoot, and what a summer gives it. Lengths are in millimeters.
+must only panic explicitly
 
 pub type Length = Int where 0 <= it <= 10_000
 

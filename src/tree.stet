@@ -1,5 +1,7 @@
 // The life of a tree: a crown, and a ring for every year.
-import ./crown { Crown }
+must only panic explicitly
+
+import ./crown { Crown, most_foliage }
 import ./seasons { Days, Length, Site }
 
 // A tree this tall counts toward the tree line.
@@ -29,7 +31,7 @@ pub table Form | title: Str {
 }
 
 pub type Tree {
-  pub readonly first_year: Int,
+  pub readonly first_year: Size,
   lifespan: Size,
   pub readonly crown: Crown,
   pub readonly rings: List<Ring> = [],
@@ -43,7 +45,7 @@ pub type Tree {
     (old @rings).is_prefix_of(@rings) and @first_year == old @first_year
   }
 
-pub fn Tree.sprout(year: Int, lifespan: Size) -> Tree {
+pub fn Tree.sprout(year: Size, lifespan: Size) -> Tree {
   Tree { first_year: year, lifespan, crown: Crown.sprout() }
 }
 
@@ -65,7 +67,7 @@ pub fn Tree.is_creeping(self) -> Bool {
 pub spec fn Tree.has_lived_year(self, was: Tree, site: Site) -> Bool {
   opaque
   in_spring = was.crown.wintered(site)
-  @crown == (if @is_alive() { in_spring.grown(site) } else { in_spring })
+  @crown == (if @death is none { in_spring.grown(site) } else { in_spring })
     and @rings.size == was.rings.size + 1
     and was.rings.is_prefix_of(@rings)
     and @rings[was.rings.size].is_record_of(was.crown, in_spring, site)
@@ -140,6 +142,8 @@ pub fn Tree.live_year(edit self, site: Site) {
 // Each branch that came through the winter feeds the trunk for as long as it's uncovered, and
 // mending the winter's damage comes out of that.
 fn ring_for(year: Int, crown: Crown, foliage_in_autumn: Int, site: Site) -> Ring {
+  proved require 0 < foliage_in_autumn <= most_foliage and crown.foliage() <= foliage_in_autumn
+
   food = crown.branches.sum(branch => branch.length * site.growing_days(branch.height))
   lost = foliage_in_autumn - crown.foliage()
   Ring {

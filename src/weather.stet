@@ -1,4 +1,6 @@
 // Each year's weather, which is the same over the whole mountain.
+must only panic explicitly
+
 import random { Rng }
 import ./seasons { Days }
 import ./spots { Step }
