@@ -63,3 +63,12 @@ test "out of the wind it stands to its full height, with branches on both sides"
 }
 
 test "a sprout stops almost no snow" { expect Crown.sprout().fence_height() == 40 }
+
+test "a branch stops snow only for its first 200 mm, so a thin tree lets most of it through" {
+  branches = Crown.sprout().branches.map(branch => Branch {
+    ..branch,
+    length: if branch.facing is :lee and branch.height < 1200 { 900 } else { 0 },
+  })
+
+  expect Crown { height: 3000, branches }.fence_height() == 800
+}

@@ -77,3 +77,51 @@ test "no wall of trees blocks more than 85% of the wind" {
   wake = leaving(Wake { calm: 0 }, 3200, 600)
   expect wake.calm == greatest_calm
 }
+
+test "the left and the right of the mountain behave alike" (
+  fences: List<(Spot, Fence)>,
+  weather: Weather,
+) {
+  // The fixed fence keeps even a short list from being trivial.
+  all = fences + [(Spot { step: 30, lane: 2 }, 3000)]
+  mirrored = with_fences(all.map(((spot, fence)) => (across(spot), fence)), weather)
+  for index, site in with_fences(all, weather) {
+    expect mirrored[across(Spot.at(index)).index()] == site
+  }
+}
+
+fn across(spot: Spot) -> Spot { Spot { ..spot, lane: lanes - 1 - spot.lane } }
+
+test "a lone tree has snow at its foot and beside it, and its drift fans out uphill" {
+  found = with_fences([(Spot { step: 30, lane: 3 }, 3000)])
+  rows = List.filled_by(4, i => found[(29 + i) * lanes..(30 + i) * lanes].map(site => site.snow))
+  expect rows[0] == [0, 0, 0, 0, 0, 0, 0]
+  expect rows[1] == [0, 0, 400, 600, 400, 0, 0]
+  expect rows[2] == [0, 0, 750, 1350, 750, 0, 0]
+  expect rows[3] == [0, 300, 660, 1200, 660, 300, 0]
+}
+
+test "a fence that stands in a drift makes it deeper" {
+  found = with_fences(ribbon(30, 450) + ribbon(31, 450))
+  expect middle(found)[1..6].map(site => site.snow) == [225, 300, 375, 225, 75]
+}
+
+test "a fence that's buried in a drift doesn't calm the wind" {
+  alone = with_fences(ribbon(30, 3000)).map(site => site.wind)
+  expect with_fences(ribbon(30, 3000) + ribbon(31, 1350)).map(site => site.wind) == alone
+  expect with_fences(ribbon(30, 3000) + ribbon(31, 2000)).map(site => site.wind) != alone
+}
+
+test "any spot's snow and wind are in proportion to the year's" (
+  fences: List<(Spot, Fence)>,
+  weather: Weather,
+) {
+  usually = with_fences(fences)
+  for index, site in with_fences(fences, weather) {
+    expect site.snow == usually[index].snow * weather.snowfall / 100
+
+    // A usual year's wind has already been rounded down.
+    wind = usually[index].wind
+    expect wind * weather.storminess / 100 <= site.wind <= (wind + 1) * weather.storminess / 100
+  }
+}

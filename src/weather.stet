@@ -41,3 +41,12 @@ test "a thousand years have warm summers, cold ones and great gales" (seed: u8) 
   expect years.any(year => year.summer > 120) and years.any(year => year.summer < 80)
   expect 20 < years.count(year => year.storminess > 130) < 150
 }
+
+test "the snow varies, and a warm summer is likely to follow another" (seed: u8) {
+  var climate = Climate.new(), rng = random.new(seed), years = List<Weather>()
+  for _ in 0..10_000 { years.push(climate.next_year(edit rng)) }
+  expect years.any(year => year.snowfall < 80) and years.any(year => year.snowfall > 120)
+
+  // By chance alone, there would be 5,000 runs of warm summers and of cold ones, give or take 50.
+  expect years.chunks_by(year => year.summer > 100).size < 4700
+}
