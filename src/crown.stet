@@ -32,6 +32,8 @@ pub type Crown { pub readonly height: Length, pub readonly branches: List<Branch
   claim every branch in @branches { branch.height <= @height or branch.length == 0 }
 
 pub fn Crown.sprout() -> Crown {
+  claim result.height == sprout_height
+
   branches = List.filled_by(2 * whorls, i => Branch {
     height: sprout_height + i / 2 * whorl_spacing,
     facing: if i % 2 == 0 { :windward } else { :lee },

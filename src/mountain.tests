@@ -133,6 +133,68 @@ test "the old forest seeds itself" {
   expect mountain.trees().any(tree => tree.first_year > 2000 and tree.is_alive())
 }
 
+// Returns the spots where a tree is alive and passes the test.
+fn Mountain.spots_with(self, is_wanted: fn(Spot, Tree) -> Bool) -> List<Spot> {
+  List.filled_by(spot_count, i => Spot.at(i)).filter(spot => {
+    @plot(spot).cover is :tree(tree) and tree.death is none and is_wanted(spot, tree)
+  })
+}
+
+// Returns whether `spot` is this far uphill of `from`, and no more than `width` to either side.
+fn lies_within(spot: Spot, from: Spot, nearest: Int, farthest: Int, width: Int) -> Bool {
+  nearest <= spot.step - from.step <= farthest and (spot.lane - from.lane).abs() <= width
+}
+
+test "soil comes only from living trees in their thirtieth and seventieth years" {
+  var mountain = Mountain.new(each(1..=3))
+  for _ in 0..150 {
+    var soil = mountain.plots.map(plot => plot.has_soil)
+    mountain.pass_year()
+    for (age, reach) in [(30, 9), (70, 13)] {
+      for maker in mountain.spots_with((_, tree) => tree.rings.size == age) {
+        for index, edit has_soil in soil {
+          spot = Spot.at(index)
+          farthest = reach - (spot.lane - maker.lane).abs()
+          if lies_within(spot, maker, -2, farthest, 3) { has_soil = true }
+        }
+      }
+    }
+
+    expect mountain.plots.map(plot => plot.has_soil) == soil
+  }
+}
+
+test "a tree that dies at thirty makes no soil" {
+  spot = Spot { step: 20, lane: 3 }
+  var mountain = with_one_seedling(spot)
+  mountain.plots[spot.index()].cover = :tree(Tree.sprout(2000, lifespan: 30))
+  for _ in 0..35 { mountain.pass_year() }
+  expect mountain.tree_at(spot).death == :old_age and mountain.soil_line() == 20
+}
+
+test "each wild seedling has a parent, either tall in a long summer, or low and creeping" {
+  var mountain = Mountain.new(each(1..=3)), seedlings = 0
+  for _ in 0..300 {
+    mountain.pass_year()
+    summer = mountain.last_weather.summer
+    ripe = mountain.spots_with((spot, tree) => {
+      tree.crown.height >= 2000 and summer - spot.step / 3 >= 112
+    })
+
+    creeping = mountain.spots_with((_, tree) => {
+      tree.crown.height < 1200 and tree.crown.branches.any(branch => branch.length >= 600)
+    })
+
+    for spot in mountain.spots_with((_, tree) => tree.rings.is_empty()) {
+      seedlings += 1
+      expect ripe.any(parent => lies_within(spot, parent, -2, 8, 2))
+        or creeping.any(parent => lies_within(spot, parent, 1, 1, 1))
+    }
+  }
+
+  expect seedlings > 50
+}
+
 // This has soil up to step 9, a rock on step 5 and a seedling on step 6, both in lane 0.
 fn workplace() -> Mountain {
   var plots = List.filled_by(spot_count, i => Plot { hollow: 10, has_soil: Spot.at(i).step < 10 })

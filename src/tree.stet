@@ -49,8 +49,9 @@ pub fn Tree.sprout(year: Size, lifespan: Size) -> Tree {
   Tree { first_year: year, lifespan, crown: Crown.sprout() }
 }
 
+// Says that a tree is as every seed on the mountain begins.
 pub spec fn Tree.is_sprout(self) -> Bool {
-  @death is none and @rings.is_empty() and @crown == Crown.sprout()
+  @death is none and @rings.is_empty() and @crown == Crown.sprout() and 300 <= @lifespan <= 500
 }
 
 pub fn Tree.is_alive(self) -> Bool { @death is none }
