@@ -33,10 +33,9 @@ pub type App {
   // A win is never taken back.
   claim every method { old @summit_year is none or @summit_year == old @summit_year }
 
-pub fn App.new(seed: Int) -> App {
-  mountain = Mountain.new(seed)
-  App { cursor: first_seed_bed(mountain), mountain }
-}
+pub fn App.new(seed: Int) -> App { App.at(Mountain.new(seed)) }
+
+pub fn App.at(take mountain: Mountain) -> App { App { cursor: first_seed_bed(mountain), mountain } }
 
 // Returns the highest spot where a seed would do well, or else the top of the soil.
 fn first_seed_bed(mountain: Mountain) -> Spot {

@@ -26,6 +26,29 @@ test "the cursor starts where a seed would do well" (seed: Int) {
   expect prospect(site) == :sheltered and app.mountain.seeds_left == 2
 }
 
+test "each year's news says which way the tree line went, or else what the weather was" {
+  var app = App.new(1), rises = 0, falls = 0
+  for year in 2000..2600 {
+    (was, soil) = (app.mountain.tree_line() else panic("it has one"), app.mountain.soil_line())
+    app.pass_years(1)
+    line = app.mountain.tree_line() else panic("the forest died out")
+    if app.mountain.soil_line() > soil {
+      expect app.notice
+        == "There's new soil to plant in, up to {altitude(app.mountain.soil_line())}."
+    } else if line > was {
+      rises += 1
+      expect app.notice == "The tree line rises to {altitude(line)}."
+    } else if line < was {
+      falls += 1
+      expect app.notice == "The tree line falls back to {altitude(line)}."
+    } else {
+      expect app.notice == "{year} had {weather_report(app.mountain.last_weather)}."
+    }
+  }
+
+  expect rises > 0 and falls > 0
+}
+
 test weather_report {
   Weather {} => "the usual snow, steady winds and a fair summer"
   Weather { snowfall: 84, storminess: 131, summer: 89 } => "little snow, a great gale and a short summer"

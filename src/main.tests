@@ -19,6 +19,28 @@ test "q quits, and the terminal is put back" {
   expect Stdout.out.contains("Tree line")
 }
 
+// Returns all that's drawn in a short game with these arguments.
+fn drawn_with(take arguments: List<Text>) -> List<u8> {
+  Env.arguments = arguments
+  Stdout.out.clear()
+  Stdin.after(1s, " ")
+  Stdin.after(2s, "qy")
+  expect main() == 0
+  Stdout.out
+}
+
+test "--seed chooses the mountain" {
+  run_as_written()
+  first = drawn_with(["--seed", "7"])
+  expect drawn_with(["--seed", "7"]) == first
+  expect drawn_with(["--seed", "8"]) != first
+}
+
+test "a seed that isn't a number is refused" {
+  Env.arguments = ["--seed", "oak"]
+  expect main() == 2
+}
+
 test "Ctrl-C isn't a success" {
   run_as_written()
   Stdin.after(1s, "\x03")

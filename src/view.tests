@@ -1,4 +1,5 @@
 // A Session runs the view with no terminal.
+import ./forester
 import ./spots { Spot }
 
 type Game { app: App, session: ui.Session }
@@ -42,6 +43,62 @@ test "the cursor stops at the edges" {
 test "the line under the map describes the cursor's spot" {
   var game = Game.new()
   expect game.press("LLLLLLLLkkkkkk").contains("3,590 m: Scree. Snow 0.")
+}
+
+test "it gives the snow, the wind and the thaw of a usual year" {
+  var game = Game.new()
+  _ = game.press("ddd")
+  game.go_to(plot => plot.has_soil and plot.cover is :open)
+  site = game.app.mountain.sites(weather.usual)[game.app.cursor.index()]
+  thawed = site.summer - site.snow / 12
+  expect game.press("")
+    .contains("Snow {meters(site.snow)}, wind {site.wind}, {thawed} days thawed.")
+}
+
+// Returns what README.md and the map's key lead a player to expect at a spot.
+fn glyph_for(plot: Plot, site: Site, step: Step) -> Char {
+  match plot.cover {
+    :rock => '●'
+    :tree(tree) => match tree.form() {
+      :seedling => ','
+      :mat => '▂'
+      :flag => 'Γ'
+      :sapling => '∆'
+      :tall => '▲'
+      :snag => '†'
+    }
+    :open if step >= 57 => '^'
+    :open => match prospect(site) {
+      :exposed => if plot.has_soil { '_' } else { ' ' }
+      :sheltered => if plot.has_soil { '·' } else { ' ' }
+      :late => '~'
+      :buried => '≈'
+    }
+  }
+}
+
+test "each cell of the map shows its own spot" {
+  var game = Game.new()
+  game.app = App.at(forester.play(1, each(0, 100, 200), working_years: 10))
+  rows = game.press("\r").lines().last_items(lanes + 3).map(line => line.char_list())
+  shown = game.app.mountain
+  for index, site in shown.sites(weather.usual) {
+    spot = Spot.at(index)
+    if spot == game.app.cursor { continue }
+    expect rows[spot.lane][spot.step] == glyph_for(shown.plot(spot), site, spot.step)
+  }
+}
+
+test "the header gives the year in which the summit was won" {
+  var game = Game.new()
+  game.app = App.at(forester.play(1, 180, working_years: 10))
+  expect game.press("\r").contains("summit 3,570 m")
+  for _ in 0..100 {
+    if not game.app.mountain.is_summit_forested() { game.app.pass_years(1) }
+  }
+
+  won = game.app.mountain.year
+  expect game.press("d").contains("summit won in {won}")
 }
 
 test "p plants a seed, or says why it can't" {
@@ -100,6 +157,40 @@ test "Enter shows a trunk's rings, from the last year back to the first" {
   expect game.press("hj").contains("1988, ring {age - 11}:")
   expect game.press("jjjjjjjjj").contains("{tree.first_year}, ring 1:")
   expect game.press("\x1b").contains("Year 2000")
+}
+
+test "each of a trunk's rings can be chosen, and shows its own record" {
+  set_time_limit(120s)
+  var game = Game.new()
+  game.go_to(plot => plot.cover is :tree(tree) and tree.is_tall())
+  :tree(tree) = copy game.app.plot().cover else panic("the cursor is on a tree")
+  _ = game.press("\r")
+  for index, ring in reverse tree.rings {
+    screen = game.press("")
+    growth: Text = if ring.width == 0 { "no growth" } else { "{hundredths(ring.width)} mm" }
+    expect screen.contains("{tree.first_year + index}, ring {index + 1}: {growth}, ")
+    expect screen.contains("Snow {meters(ring.snow)}. Wind took {ring.percent_scoured}% of its")
+    expect screen.contains("Its tip had {ring.days_uncovered} day")
+
+    // The chart's arrow stays in the middle, except near the pith and the bark.
+    axis = screen.lines().first_where(line => line.contains("▲")) else panic("there's no arrow")
+    column = max(min(index, 40), index - max(tree.age() - 80, 0))
+    expect axis.char_list().find('▲') == column
+    _ = game.press("h")
+  }
+
+  expect game.press("k").contains(", ring 11:")
+}
+
+test "Enter is safe on a dead tree that rots away in a year that has just come due" {
+  var game = Game.new()
+
+  // This seedling starves in the glade in 2001, and rots away in 2005.
+  _ = game.press("HHHHkkkkkkjjjlllp     r")
+  expect game.app.plot().cover is :tree(_)
+  game.session.advance(running_year)
+  screen = game.press("\r")
+  expect screen.contains("Year 2006") and screen.contains("There's no trunk here.")
 }
 
 test "a seedling has no rings until it has lived a year, and keeps them when it dies" {
