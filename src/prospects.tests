@@ -7,6 +7,11 @@ test "careful play reaches the summit in two or three centuries" {
   expect mountain.is_summit_forested() and mountain.year >= 2200
 }
 
+test "careful play reaches it within three centuries on any mountain" (seed: Int) {
+  set_time_limit(120s)
+  expect play(seed, 300, working_years: 10).is_summit_forested()
+}
+
 test "so does working three years in ten" {
   expect play(each(1..=4), 300, working_years: 3).is_summit_forested()
 }
@@ -14,6 +19,11 @@ test "so does working three years in ten" {
 test "five centuries of waiting don't come close" (seed: u8) {
   set_time_limit(120s)
   expect play(Int(seed), 500, working_years: 0).tree_line() is some(step) and step < 40
+}
+
+test "nor do thirty, in which the forest has renewed itself many times" {
+  set_time_limit(120s)
+  expect play(each(1..=4), 3000, working_years: 0).tree_line() is some(step) and step < 45
 }
 
 test "the forest grows in narrow ribbons, with glades between them" {
