@@ -91,6 +91,8 @@ pub fn sites(obstacles: [Obstacle], weather: Weather) -> List<Site> {
     for lane, obstacle in row {
       invariant found.size == step * lanes + lane and next_wakes.size == lane
       invariant every index, site in found { is_site_of(site, index, obstacles, weather) }
+
+      // Each wake carries its fence's drift on to the next row.
       invariant every done, wake in next_wakes {
         carries_drift(wake, step * lanes + done, obstacles)
       }
