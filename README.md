@@ -27,11 +27,35 @@ The map shows the whole mountain from above, with the snow of a usual winter. Th
 - In the open, trees stay mats and flags. A ribbon of them across the slope calms the wind for those above, but its drift buries the nearest ground.
 
 ## What's proved
-- Every living tree has exactly one ring for each year from its first until now, whether or not it grew. Each year adds one ring to every tree that began it alive, and changes none of its earlier rings.
-- Winter leaves every branch under the snow as it was, and shortens every branch that sticks out. Each loses what the wind can take at its own height, or all of its length if the trunk is cut back below it. That cut is never smaller for sticking out farther, or for thinner snow.
-- No branch grows by more than a millimeter for each day that it was uncovered. Deeper snow never adds growing days, and a tree that's left with none has an empty ring. In a summer with any, a leader below full height grows, and so does a short branch.
-- You get three seeds and two rock moves a year. A seed is accepted whenever you have one and the spot is free soil, and a move whenever you have one, a rock and a free spot. Either uses up exactly one, and a refusal changes nothing.
+**Rings**
+- Every living tree has exactly one ring for each year from its first until now, whether or not it grew. Each year adds one ring to every tree that began it alive, and changes none of its earlier rings. A dead tree stays as it was until it's due to rot, unless you replace it.
+- Each new ring is true: it has that year's snow, the days that the tip was uncovered, the share of the branches that the wind took, and the width that follows from those branches' days and losses. It shows damage exactly when a branch stuck out, and it's empty if the tip had no growing day.
+
+**A tree's year**
+- Each year, new weather is drawn once. Every living tree goes through the winter that this brings to its own spot, and then, unless it dies, the summer.
+- Winter leaves every branch under the snow as it was, and shortens every branch that sticks out. Each loses what the wind can take at its own height, or all of its length if the trunk is cut back below it. That cut is never smaller for sticking out farther, for thinner snow or for a stronger wind.
+- A shoot's growing days are those that end with it uncovered, less the first 30. The leader gains 4 mm for every 5 of its own, and a branch 1 mm for every 2, rounded up, until each is at its full size. Deeper snow never adds growth in a summer, or damage in a winter.
+- A tree dies exactly when it has lost every branch, has had too many empty rings in a row, or has reached its lifespan, and it's given the matching cause.
+
+**The mountain**
+- Each spot's summer is exactly the year's, less a day for every three steps up, plus ten days beside a rock.
+- A spot's snow is at least that of its own hollow plus the drift from whatever is one step downhill, scaled by the year's snowfall. Its wind is between 15% and all of that year's open wind.
+- Soil is never lost. Trees that are planted or that spread begin as sprouts on soil, with a lifespan of 300 to 500 years.
+- The tree line is the highest living tree of 2 m or more. If the years that you pass end with one on the summit, the game is won, and it stays won.
+
+**Your work**
+- You get three seeds and two rock moves a year. A seed is accepted whenever you have one and the spot is free soil, and a move whenever you have one, a rock and a free spot. Either uses up exactly one and changes no other spot, and a refusal changes nothing on the mountain. Nor does looking around, or lifting a rock and putting it back.
 - Once the mountain is made, no rock appears or vanishes. Planting and moving rocks never harm a living tree directly, though they can change its snow.
 
-## What's only tested
-Where the drifts form and how far the wind is calmed, that each tree is put through its own spot's winter and summer, how wide a ring is, when trees die, how they spread and make soil, and the shapes that they take. So are the keys and all that's drawn, including the rings. Whole games on a few mountains test that careful play reaches the summit and that waiting doesn't. The ranges of lengths, winds and days are checked as the game runs.
+**Crashes.** In the modules for the seasons, crowns, trees, drifts, weather and mountain, no index, division or sum can fail, and no length, wind or count of days can leave its range. That leaves out the count of years, and the check that the mountain has some soil.
+
+## Where the proofs stop
+These are only tested:
+- The constants, which the claims share with the code, such as three seeds, 30 days or the rate of the thaw.
+- How many millimeters the wind takes at a given height, how long a full branch is (it's proved to be at least 15 cm), and how much snow a given crown stops.
+- Each spot's exact snow and wind within those bounds, and so how far a drift or a calm reaches.
+- How the weather varies, how the mountain is first made, when trees spread and make soil, and the shapes that they take.
+- The keys, the news and all that's drawn. Tests compare the map's cells and the rings' figures with the mountain, but the side view and the cut face of a trunk have only a few examples.
+- The game's balance. Whole games on generated mountains test that careful play reaches the summit within three centuries, and that waiting doesn't.
+
+In all other code, which includes moving between spots and drawing, the indexes and sums that the compiler can't prove are checked as the game runs.
