@@ -47,3 +47,18 @@ pub fn play(seed: Int, years: Int, working_years: Int) -> Mountain {
 
   mountain
 }
+
+// Returns a forest that was raised to the summit, and then left alone until this year.
+pub fn left_alone(seed: Int, year: Int) -> Mountain {
+  var mountain = play(seed, 300, working_years: 10)
+  while mountain.year < year { mountain.pass_year() }
+  mountain
+}
+
+// Plants a seed on a copy of the mountain, and judges the usual year that it gets there. Returns
+// none if the spot won't take one.
+pub fn outlook_once_planted(mountain: Mountain, spot: Spot) -> Prospect? {
+  var planted = copy mountain
+  planted.plant(spot) catch _ { return none }
+  prospect(planted.sites(usual)[spot.index()])
+}

@@ -1,6 +1,6 @@
 import extra/term_ui as ui
 import ./app { App }
-import ./forester
+import ./forester { left_alone, outlook_once_planted }
 import ./view
 
 // Returns the background of each spot's cell, as the game draws it with the cursor on the summit.
@@ -16,13 +16,6 @@ fn backgrounds(mountain: Mountain) -> List<Color> {
   List.filled_by(spots.spot_count, i => rows[Spot.at(i).lane][Spot.at(i).step])
 }
 
-// Returns a forest that was raised to the summit, and then left alone until this year.
-fn left_alone(seed: Int, year: Int) -> Mountain {
-  var mountain = forester.play(seed, 300, working_years: 10)
-  while mountain.year < year { mountain.pass_year() }
-  mountain
-}
-
 test "a dead tree's spot isn't green for snow that would go with the tree" {
   var mountain = left_alone(1, 2517)
   spot = Spot { step: 21, lane: 5 }
@@ -33,4 +26,25 @@ test "a dead tree's spot isn't green for snow that would go with the tree" {
   mountain.pass_year()
   expect mountain.plot(spot).cover is :tree(seedling) and seedling.death == :scoured
   expect shown == ground(true, :exposed).background
+}
+
+test "each spot that takes a seed has the color of what that seed would get" (seed: Int) {
+  set_time_limit(120s)
+  expect_true_colors(Mountain.new(seed))
+
+  // In these years, the ribbons that were planted die of old age.
+  var mountain = left_alone(seed, 2400)
+  while mountain.year <= 2600 {
+    if mountain.year % 25 == 0 { expect_true_colors(mountain) }
+    mountain.pass_year()
+  }
+}
+
+fn expect_true_colors(mountain: Mountain) {
+  for index, shown in backgrounds(mountain) {
+    spot = Spot.at(index)
+    if spot.step == steps - 1 { continue }  // The cursor hides one of these.
+    outlook = outlook_once_planted(mountain, spot) else continue
+    expect shown == ground(true, outlook).background
+  }
 }

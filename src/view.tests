@@ -89,6 +89,23 @@ test "each cell of the map shows its own spot" {
   }
 }
 
+test "the advice on open soil is about what a seed there would get" {
+  set_time_limit(120s)
+  var game = Game.new()
+
+  // The second has a spot that's only sheltered by the snow that a sprout would catch for itself.
+  game.app = App.at(if each(true, false) { Mountain.new(1) } else { forester.left_alone(4, 2421) })
+  _ = game.press("\r")
+  shown = game.app.mountain
+  for index, plot in shown.plots {
+    spot = Spot.at(index)
+    if plot.cover is not :open { continue }
+    outlook = forester.outlook_once_planted(shown, spot) else continue
+    game.app.move_cursor(spot.step - game.app.cursor.step, spot.lane - game.app.cursor.lane)
+    expect game.press("").contains(outlook.advice)
+  }
+}
+
 test "the header gives the year in which the summit was won" {
   var game = Game.new()
   game.app = App.at(forester.play(1, 180, working_years: 10))
