@@ -23,4 +23,5 @@
 - Trees spread a little by themselves: tall ones by cones after a long summer, and low ones by rooting a branch.
 - Soil is never lost. A living tree can't be removed, so ground that its drift buries stays buried while it stands, even on the summit.
 - The map and the picture show a usual year with everything standing as it does now. Real years vary around that.
+- A free spot's color is for a seed planted there now, so it leaves out the snow that a dead tree holds at its own foot. A seedling on brown soil usually dies, but can be lucky.
 - Running years wait while a rock is lifted or another screen is open, and stop when the soil reaches a new height or the summit is won.

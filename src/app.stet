@@ -1,6 +1,6 @@
 // A game in progress, and what the player can do in it. This knows nothing about the screen.
 import ./mountain { Mountain, Plot }
-import ./prospects { prospect }
+import ./prospects
 import ./spots { Spot, lanes, steps }
 import ./units { altitude }
 import ./weather { Weather }
@@ -39,9 +39,9 @@ pub fn App.at(take mountain: Mountain) -> App { App { cursor: first_seed_bed(mou
 
 // Returns the highest spot where a seed would do well, or else the top of the soil.
 fn first_seed_bed(mountain: Mountain) -> Spot {
-  sites = mountain.sites(weather.usual)
+  outlooks = prospects.outlooks(mountain)
   for index, plot in reverse mountain.plots {
-    is_good = plot.has_soil and plot.is_free() and prospect(sites[index]) is :sheltered
+    is_good = plot.has_soil and plot.is_free() and outlooks[index] is :sheltered
     if is_good { return Spot.at(index) }
   }
 

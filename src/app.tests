@@ -21,9 +21,9 @@ test "reaching the summit is announced once, stops the years, and isn't the end"
 
 test "the cursor starts where a seed would do well" (seed: Int) {
   var app = App.new(seed)
-  site = app.mountain.sites(weather.usual)[app.cursor.index()]
   app.plant()
-  expect prospect(site) == :sheltered and app.mountain.seeds_left == 2
+  site = app.mountain.sites(weather.usual)[app.cursor.index()]
+  expect prospects.prospect(site) == :sheltered and app.mountain.seeds_left == 2
 }
 
 test "each year's news says which way the tree line went, or else what the weather was" {

@@ -72,8 +72,9 @@ spec fn is_wind_of(wind: Int, step: Int, weather: Weather) -> Bool {
   in_the_open * 15 / 10_000 <= wind <= in_the_open / 100
 }
 
-// Takes an obstacle for each spot, and returns the conditions at each.
-pub fn sites(obstacles: [Obstacle], weather: Weather) -> List<Site> {
+// Takes an obstacle for each spot, and returns the conditions at each. Given a `newcomer`, each
+// spot's are as if that fence stood there instead, and nothing else had changed.
+pub fn sites(obstacles: [Obstacle], weather: Weather, newcomer: Fence? = none) -> List<Site> {
   require obstacles.size == spot_count
   claim result.size == spot_count
   claim every index, site in result { is_site_of(site, index, obstacles, weather) }
@@ -101,13 +102,16 @@ pub fn sites(obstacles: [Obstacle], weather: Weather) -> List<Site> {
       left = max(lane - 1, 0)
       right = min(lane + 1, lanes - 1)
       wake = arriving(wakes[lane], wakes[left], wakes[right])
-      caught = caught_snow(wake, obstacle.fence, max(row[left].fence, row[right].fence))
+
+      fence_beside = max(row.get(lane - 1)?.fence else 0, row.get(lane + 1)?.fence else 0)
+      depth = obstacle.hollow + caught_snow(wake, newcomer else obstacle.fence, fence_beside)
       found.push(Site {
-        snow: (obstacle.hollow + caught) * weather.snowfall / 100,
+        snow: depth * weather.snowfall / 100,
         wind: wind_at(step, wake.calm, weather),
         summer: weather.summer_at(step) + days_from_rocks(obstacles, Spot { step, lane }),
       })
 
+      caught = caught_snow(wake, obstacle.fence, fence_beside)
       next_wakes.push(leaving(wake, obstacle.fence, caught))
     }
 

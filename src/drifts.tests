@@ -73,6 +73,23 @@ test "a new fence takes snow from nowhere, and changes nothing upwind" (
   }
 }
 
+test "a newcomer's site is the one that it gets by taking that spot" (
+  fences: List<(Spot, Fence)>,
+  newcomer: Fence,
+  weather: Weather,
+) {
+  var obstacles = List.filled(spot_count, Obstacle {})
+  all = fences + ribbon(30, 3000) + ribbon(45, 640)
+  for (spot, fence) in all { obstacles[spot.index()].fence = fence }
+
+  foreseen = sites(obstacles, weather, newcomer)
+  for (spot, _) in all {
+    var taken = copy obstacles
+    taken[spot.index()].fence = newcomer
+    expect foreseen[spot.index()] == sites(taken, weather)[spot.index()]
+  }
+}
+
 test "no wall of trees blocks more than 85% of the wind" {
   wake = leaving(Wake { calm: 0 }, 3200, 600)
   expect wake.calm == greatest_calm

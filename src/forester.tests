@@ -13,10 +13,10 @@ fn frontier(mountain: Mountain) -> List<Spot> {
 }
 
 fn seed_beds(mountain: Mountain, wanted: Prospect) -> List<Spot> {
-  sites = mountain.sites(usual)
+  outlooks = prospects.outlooks(mountain)
   frontier(mountain).filter(spot => {
     plot = mountain.plot(spot)
-    plot.has_soil and plot.is_free() and prospect(sites[spot.index()]) == wanted
+    plot.has_soil and plot.is_free() and outlooks[spot.index()] == wanted
   })
 }
 

@@ -1,8 +1,7 @@
 // The whole mountain from above, with a cell for each spot, and a key to it.
 import extra/tui { Color, Frame, Style }
 import ./mountain { Mountain, Plot }
-import ./prospects { Prospect, prospect }
-import ./seasons { Site }
+import ./prospects { Prospect }
 import ./spots { Spot, steps, summit }
 import ./tree { Form }
 
@@ -55,13 +54,13 @@ fn ground(has_soil: Bool, outlook: Prospect) -> Ground {
 
 const cursor_style = Style { color: :rgb(255, 200, 40), background: :rgb(0, 0, 0), reverse: true }
 
-// `sites` has each spot's conditions in a usual year.
-pub fn draw(edit frame: Frame, mountain: Mountain, sites: [Site], cursor: Spot) {
+// `outlooks` has each spot's prospect.
+pub fn draw(edit frame: Frame, mountain: Mountain, outlooks: [Prospect], cursor: Spot) {
   cell_width = max((frame.columns - key_width) / steps, 1)
   left = max((frame.columns - key_width - steps * cell_width) / 2, 0)
   for index, plot in mountain.plots {
     spot = Spot.at(index)
-    under = ground(plot.has_soil, prospect(sites[index]))
+    under = ground(plot.has_soil, outlooks[index])
     cover = cover_mark(plot)
     column = left + spot.step * cell_width
     if spot == cursor {

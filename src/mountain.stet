@@ -4,6 +4,7 @@ must only panic explicitly
 part work
 
 import random { Rng }
+import ./crown { Crown }
 import ./drifts { Fence, Hollow, Obstacle }
 import ./seasons { Site }
 import ./spots { Spot, Step, lanes, spot_count, summit }
@@ -148,13 +149,23 @@ pub fn Mountain.sites(self, weather: Weather) -> List<Site> {
     drifts.is_site_of(site, index, obstacles_in(@plots), weather)
   }
 
-  obstacles = @plots.map(plot => Obstacle {
+  drifts.sites(@obstacles(), weather)
+}
+
+// Returns what a seed would have at each spot, if it took the place of whatever stands there. A
+// dead tree takes the snow at its own foot with it.
+pub fn Mountain.sites_for_seed(self, weather: Weather) -> List<Site> {
+  claim result.size == spot_count
+
+  drifts.sites(@obstacles(), weather, newcomer: Crown.sprout().fence_height())
+}
+
+fn Mountain.obstacles(self) -> List<Obstacle> {
+  @plots.map(plot => Obstacle {
     hollow: plot.hollow,
     fence: plot.fence(),
     is_rock: plot.cover is :rock,
   })
-
-  drifts.sites(obstacles, weather)
 }
 
 // A dead tree stops only a little snow.

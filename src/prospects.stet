@@ -1,6 +1,8 @@
 // The advice that the map gives: how a seed would fare at a spot.
 import ./crown { sprout_height }
+import ./mountain { Mountain }
 import ./seasons { Site }
+import ./weather { usual }
 
 pub table Prospect | label: Str | advice: Str {
   exposed          | "bare"     | "There's too little snow here. The wind would scour a seedling."
@@ -12,6 +14,14 @@ pub table Prospect | label: Str | advice: Str {
 // A lean winter has 70% of the usual snow, and that still has to cover a sprout.
 const least_snow = (sprout_height * 100).ceil_div(70)
 const fewest_good_days = 20
+
+// Returns the prospect at each spot: for a seed if the spot is free, or else for what stands there.
+pub fn outlooks(mountain: Mountain) -> List<Prospect> {
+  (standing, for_seed) = (mountain.sites(usual), mountain.sites_for_seed(usual))
+  List.filled_by(mountain.plots.size, i => {
+    prospect(if mountain.plots[i].is_free() { for_seed[i] } else { standing[i] })
+  })
+}
 
 // Takes the conditions in a usual year.
 pub fn prospect(site: Site) -> Prospect {

@@ -6,7 +6,7 @@ import ./help
 import ./map
 import ./mountain { Mountain, Plot, rock_moves_per_year, seeds_per_year }
 import ./profile
-import ./prospects { prospect }
+import ./prospects { Prospect }
 import ./rings
 import ./seasons { Site }
 import ./spots { Step, lanes }
@@ -82,12 +82,16 @@ fn show_mountain(app: App, shown: Mountain) {
   if app.season is :winter { _ = ui.every("wind", wind_frame) }
   time = ui.elapsed()
   sites = shown.sites(weather.usual)
+  outlooks = prospects.outlooks(shown)
   header(app)
   ui.canvas((edit frame) => profile.draw(edit frame, shown, sites, app.cursor, app.season, time))
-  ui.canvas(height: :fixed(lanes), (edit frame) => map.draw(edit frame, shown, sites, app.cursor))
+  ui.canvas(
+    height: :fixed(lanes),
+    (edit frame) => map.draw(edit frame, shown, outlooks, app.cursor),
+  )
   ui.label(describe_spot(app.cursor.step, shown.plot(app.cursor), sites[app.cursor.index()]))
   ui.label(
-    if app.notice.is_empty() { hint(app, sites[app.cursor.index()]) } else { app.notice },
+    if app.notice.is_empty() { hint(app, outlooks[app.cursor.index()]) } else { app.notice },
     style: Style { color: :yellow },
   )
   key_line([
@@ -140,7 +144,7 @@ fn describe_tree(tree: Tree) -> Text {
   "{tree.form().title}, {meters(tree.crown.height)}, {tree.age().with_noun("ring", "rings")}"
 }
 
-fn hint(app: App, site: Site) -> Text {
+fn hint(app: App, outlook: Prospect) -> Text {
   if app.lifted is not none {
     return "Choose a place for the rock, and press m. Esc leaves it."
   }
@@ -149,7 +153,7 @@ fn hint(app: App, site: Site) -> Text {
     :rock => "A rock catches snow on its uphill side, and warms what's beside it. m moves it."
     :tree(_) => "Press Enter to see this trunk's rings."
     _ if not app.plot().has_soil => "Nothing can be planted here until older trees have made soil."
-    else => prospect(site).advice
+    else => outlook.advice
   }
 }
 

@@ -56,7 +56,7 @@ test "it gives the snow, the wind and the thaw of a usual year" {
 }
 
 // Returns what README.md and the map's key lead a player to expect at a spot.
-fn glyph_for(plot: Plot, site: Site, step: Step) -> Char {
+fn glyph_for(plot: Plot, outlook: Prospect, step: Step) -> Char {
   match plot.cover {
     :rock => '●'
     :tree(tree) => match tree.form() {
@@ -68,7 +68,7 @@ fn glyph_for(plot: Plot, site: Site, step: Step) -> Char {
       :snag => '†'
     }
     :open if step >= 57 => '^'
-    :open => match prospect(site) {
+    :open => match outlook {
       :exposed => if plot.has_soil { '_' } else { ' ' }
       :sheltered => if plot.has_soil { '·' } else { ' ' }
       :late => '~'
@@ -85,7 +85,8 @@ test "each cell of the map shows its own spot" {
   for index, site in shown.sites(weather.usual) {
     spot = Spot.at(index)
     if spot == game.app.cursor { continue }
-    expect rows[spot.lane][spot.step] == glyph_for(shown.plot(spot), site, spot.step)
+    outlook = forester.outlook_once_planted(shown, spot) else prospects.prospect(site)
+    expect rows[spot.lane][spot.step] == glyph_for(shown.plot(spot), outlook, spot.step)
   }
 }
 
