@@ -200,6 +200,14 @@ test "each of a trunk's rings can be chosen, and shows its own record" {
   expect game.press("k").contains(", ring 11:")
 }
 
+test "a ring blames a cold summer, and not the little snow that lay in it" {
+  var game = Game.new()
+  game.app.pass_years(364)
+  expect game.press(" ").contains("2364 had little snow, steady winds and a short summer.")
+  game.app.move_cursor(15 - game.app.cursor.step, 6 - game.app.cursor.lane)
+  expect game.press("\r").contains("2364, ring 76: 0.35 mm, too short a summer.")
+}
+
 test "Enter is safe on a dead tree that rots away in a year that has just come due" {
   var game = Game.new()
 
