@@ -1,3 +1,7 @@
+import ./crown { Crown }
+import ./forester
+import ./seasons { Site }
+
 fn ring(year: Int, width: Size, snow: Int = 300, percent_scoured: Size = 0) -> Ring {
   Ring { year, width, snow, days_uncovered: 80, percent_scoured }
 }
@@ -8,6 +12,47 @@ test verdict {
   ring(2000, 59, snow: 900, percent_scoured: 20) => :scoured
   ring(2000, 0, snow: 900)                       => :buried
   ring(2000, 20)                                 => :cold
+}
+
+// Returns the wood that a crown would make in this year if it were spared one of its troubles. It's
+// in proportion to the ring's width, but goes below 0 if mending takes more than there is.
+fn wood_if_spared(trouble: Verdict, in_autumn: Crown, site: Site) -> Int {
+  in_spring = if trouble is :scoured { in_autumn } else { after_winter(in_autumn, site) }
+  summer = match trouble {
+    :buried => Site { ..site, snow: 0 }
+    :cold => Site { ..site, summer: max(site.summer, 100) }
+    else => site
+  }
+
+  food = in_spring.branches.sum(branch => branch.length * summer.growing_days(branch.height))
+  3 * food - 700 * (in_autumn.foliage() - in_spring.foliage())
+}
+
+fn after_winter(take crown: Crown, site: Site) -> Crown {
+  crown.endure_winter(site)
+  crown
+}
+
+test "a bad ring blames the trouble that the tree would have done best without" (
+  seed: Int,
+  years: u8,
+) {
+  set_time_limit(120s)
+  troubles = [Verdict.scoured, :buried, :cold]
+  var mountain = forester.play(seed, Int(years), working_years: 10)
+  for _ in 0..40 {
+    before = copy mountain
+    mountain.pass_year()
+    for index, site in before.sites(mountain.last_weather) {
+      :tree(was) = before.plots[index].cover else continue
+      if not was.is_alive() { continue }
+      :tree(now) = mountain.plots[index].cover else panic("a living tree has vanished")
+      blamed = verdict(now.rings[was.age()])
+      if blamed is :good | :fair { continue }
+      best = troubles.map(trouble => wood_if_spared(trouble, was.crown, site)).max()
+      expect wood_if_spared(blamed, was.crown, site) == best
+    }
+  }
 }
 
 fn chart(rings: [Ring], chosen: Size) -> List<Text> {
