@@ -18,6 +18,7 @@
 - Seeds and rock moves that aren't used in a year are lost. A rock can be carried any distance.
 - The tree line is the highest living tree of 2 m or more, so it can fall as well as rise. The summit is the last three steps.
 - A shoot needs 30 days uncovered before it begins to grow. Summers are shorter, and the wind stronger, higher up.
+- A ring under 0.6 mm is a bad year. It blames whichever of the wind, the snow and the cold the tree would have done best without, where a summer is cold if that spot has under 100 days of it.
 - A tree dies if a winter takes all of its branches, if it has too many empty rings in a row (two for a seedling, and up to eight), or of old age, at 300 to 500 years.
 - A dead tree stands, with its rings, for about as long as it lived, up to 40 years. A seed or a rock can replace it sooner.
 - Trees spread a little by themselves: tall ones by cones after a long summer, and low ones by rooting a branch.

@@ -17,7 +17,7 @@ const creeping_height = 400
 const longest_branch = 1000
 
 // This is a bound for the proofs, as if every branch had the greatest Length.
-pub const most_foliage = 2 * whorls * 10_000
+const most_foliage = 2 * whorls * 10_000
 
 // A branch is a bud, of no length, until the leader has reached its height. `lost` is the length
 // that last winter took from it.

@@ -15,8 +15,11 @@ pub table Verdict | summary: Str              | tint: Paint {
 pub fn verdict(ring: Ring) -> Verdict {
   if ring.width >= 150 { return :good }
   if ring.width >= 60 { return :fair }
-  if ring.percent_scoured >= 7 { return :scoured }
-  if ring.snow >= 400 { :buried } else { :cold }
+  match ring.hardship {
+    :wind => :scoured
+    :snow => :buried
+    :cold => :cold
+  }
 }
 
 const backdrop = paint(22, 24, 28)

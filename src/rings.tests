@@ -1,17 +1,18 @@
 import ./crown { Crown }
 import ./forester
 import ./seasons { Site }
+import ./tree { Hardship }
 
-fn ring(year: Int, width: Size, snow: Int = 300, percent_scoured: Size = 0) -> Ring {
-  Ring { year, width, snow, days_uncovered: 80, percent_scoured }
+fn ring(year: Int, width: Size, hardship: Hardship = :cold) -> Ring {
+  Ring { year, width, snow: 300, days_uncovered: 80, percent_scoured: 0, hardship }
 }
 
 test verdict {
-  ring(2000, 150)                                => :good
-  ring(2000, 60, percent_scoured: 20)            => :fair
-  ring(2000, 59, snow: 900, percent_scoured: 20) => :scoured
-  ring(2000, 0, snow: 900)                       => :buried
-  ring(2000, 20)                                 => :cold
+  ring(2000, 150)       => :good
+  ring(2000, 60, :wind) => :fair
+  ring(2000, 59, :wind) => :scoured
+  ring(2000, 0, :snow)  => :buried
+  ring(2000, 20)        => :cold
 }
 
 // Returns the wood that a crown would make in this year if it were spared one of its troubles. It's
@@ -73,7 +74,7 @@ test "the chart scrolls to keep the chosen year in view" {
 }
 
 test "the wood has a line for every year, even where two had no growth" {
-  wood = Wood.new([ring(2000, 80), ring(2001, 0, snow: 900), ring(2002, 0, percent_scoured: 50)])
+  wood = Wood.new([ring(2000, 80), ring(2001, 0, :snow), ring(2002, 0, :wind)])
   colors = List.filled_by(6, pixel => wood.color_at((F64(pixel) + 0.5) * magnified_pixel))
   blue = Verdict.buried.tint.mix(backdrop, 0.4)
   red = Verdict.scoured.tint.mix(backdrop, 0.4)

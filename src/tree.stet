@@ -1,8 +1,9 @@
 // The life of a tree: a crown, and a ring for every year.
 must only panic explicitly
 
-import ./crown { Crown, most_foliage }
+import ./crown { Crown }
 import ./seasons { Days, Length, Site }
+import ./weather
 
 // A tree this tall counts toward the tree line.
 pub const tall_height = 2000
@@ -13,7 +14,17 @@ const tallest_creeper = 1200
 
 // The record of one year. `width` is in hundredths of a millimeter, `days_uncovered` is for the
 // tip of the tree, and `percent_scoured` is the share of its branches that the winter took.
-pub data Ring { year: Int, width: Size, snow: Length, days_uncovered: Days, percent_scoured: Size }
+// `hardship` is what cost it most, which only means much if it's narrow.
+pub data Ring {
+  year: Int,
+  width: Size,
+  snow: Length,
+  days_uncovered: Days,
+  percent_scoured: Size,
+  hardship: Hardship,
+}
+
+pub type Hardship = wind | snow | cold
 
 pub table Death | epitaph: Str {
   scoured       | "killed by the wind"
@@ -132,28 +143,45 @@ pub fn Tree.live_year(edit self, site: Site) {
     @crown.branches[i].length <= was.length + site.days_uncovered(was.height)
   }
 
-  foliage_in_autumn = @crown.foliage()
+  in_autumn = @crown
   @crown.endure_winter(site)
-  ring = ring_for(@first_year + @rings.size, @crown, foliage_in_autumn, site)
+  ring = ring_for(@first_year + @rings.size, in_autumn, @crown, site)
   @rings.push(ring)
   @death = cause_of_death(@crown, @rings, @lifespan)
   if @is_alive() { @crown.grow(site) }
 }
 
-// Each branch that came through the winter feeds the trunk for as long as it's uncovered, and
-// mending the winter's damage comes out of that.
-fn ring_for(year: Int, crown: Crown, foliage_in_autumn: Int, site: Site) -> Ring {
-  proved require 0 < foliage_in_autumn <= most_foliage and crown.foliage() <= foliage_in_autumn
+// Mending the winter's damage comes out of the summer's food.
+fn ring_for(year: Int, in_autumn: Crown, in_spring: Crown, site: Site) -> Ring {
+  proved require 0 < in_autumn.foliage() and in_spring.foliage() <= in_autumn.foliage()
 
-  food = crown.branches.sum(branch => branch.length * site.growing_days(branch.height))
-  lost = foliage_in_autumn - crown.foliage()
+  had = in_autumn.foliage()
+  lost = had - in_spring.foliage()
+  mending = 700 * lost
   Ring {
     year,
-    width: max(3 * food - 700 * lost, 0) / foliage_in_autumn,
+    width: max(food(in_spring, site) - mending, 0) / had,
     snow: site.snow,
-    days_uncovered: site.days_uncovered(crown.height),
-    percent_scoured: (100 * lost).ceil_div(foliage_in_autumn),
+    days_uncovered: site.days_uncovered(in_spring.height),
+    percent_scoured: (100 * lost).ceil_div(had),
+    hardship: worst_hardship(in_autumn, in_spring, mending, site),
   }
+}
+
+// Each branch feeds the trunk for as long as it's uncovered.
+fn food(crown: Crown, site: Site) -> Size {
+  3 * crown.branches.sum(branch => branch.length * site.growing_days(branch.height))
+}
+
+// Returns the one that the tree would have made most wood without. A summer is cold if it's shorter
+// than a usual one at the foot of the mountain.
+fn worst_hardship(in_autumn: Crown, in_spring: Crown, mending: Size, site: Site) -> Hardship {
+  warm = Site { ..site, summer: max(site.summer, weather.usual.summer) }
+  without_wind = food(in_autumn, site)
+  without_snow = food(in_spring, Site { ..site, snow: 0 }) - mending
+  without_cold = food(in_spring, warm) - mending
+  if without_wind > max(without_snow, without_cold) { return :wind }
+  if without_snow > without_cold { :snow } else { :cold }
 }
 
 fn cause_of_death(crown: Crown, rings: [Ring], lifespan: Size) -> Death? {

@@ -14,22 +14,42 @@ fn after(years: [Site], lifespan: Size = 400) -> Tree {
 
 test "a ring records its year" {
   expect after([]).rings.is_empty()
-  expect after([sheltered]).rings
-    == [Ring { year: 2000, width: 144, snow: 350, days_uncovered: 78, percent_scoured: 0 }]
+  expect after([sheltered]).rings == [
+    Ring {
+      year: 2000,
+      width: 144,
+      snow: 350,
+      days_uncovered: 78,
+      percent_scoured: 0,
+      hardship: :snow,
+    },
+  ]
 }
 
 test "a ring records the days that the tip was uncovered" {
   // The tip is at 136 mm, so it thaws four days before the branches at 80 do.
   first = Site { snow: 80, wind: 20, summer: 100 }
-  expect after([first, Site { snow: 376, wind: 20, summer: 100 }]).rings[1]
-    == Ring { year: 2001, width: 138, snow: 376, days_uncovered: 80, percent_scoured: 0 }
+  expect after([first, Site { snow: 376, wind: 20, summer: 100 }]).rings[1] == Ring {
+    year: 2001,
+    width: 138,
+    snow: 376,
+    days_uncovered: 80,
+    percent_scoured: 0,
+    hardship: :snow,
+  }
 }
 
 test "a ring records the share of the branches that the wind took" {
   // It takes 27 mm of 130, and mending that leaves little of what the other 103 made.
   first = Site { snow: 80, wind: 20, summer: 100 }
-  expect after([first, Site { snow: 50, wind: 20, summer: 100 }]).rings[1]
-    == Ring { year: 2001, width: 21, snow: 50, days_uncovered: 100, percent_scoured: 21 }
+  expect after([first, Site { snow: 50, wind: 20, summer: 100 }]).rings[1] == Ring {
+    year: 2001,
+    width: 21,
+    snow: 50,
+    days_uncovered: 100,
+    percent_scoured: 21,
+    hardship: :wind,
+  }
 }
 
 test "a year with no growth has a ring too" {
@@ -37,6 +57,18 @@ test "a year with no growth has a ring too" {
   expect tree.rings.map(ring => (ring.year, ring.width > 0))
     == [(2000, true), (2001, false), (2002, true)]
   expect tree.is_alive()
+}
+
+test "a ring records what cost it most, even in deep snow or a stiff wind" {
+  tall = List.filled(80, Site { snow: 350, wind: 8, summer: 90 })
+  (site, hardship) = each(
+    (Site { snow: 600, wind: 20, summer: 55 }, Hardship.cold),
+    (Site { snow: 600, wind: 100, summer: 90 }, Hardship.wind),
+    (Site { snow: 2500, wind: 100, summer: 70 }, Hardship.snow),
+  )
+
+  ring = after(tall + [site]).rings[80]
+  expect ring.width < 60 and ring.hardship == hardship
 }
 
 test "a gale leaves a narrow ring" {
