@@ -80,3 +80,25 @@ test "the wood has a line for every year, even where two had no growth" {
   red = Verdict.scoured.tint.mix(backdrop, 0.4)
   expect colors == [early_wood, early_wood, late_wood, blue, red, none]
 }
+
+// Draws a trunk of even rings, with a radius of `rows - 2` pixels. Returns whether each pixel from
+// the pith outward is on a line, and the caption.
+fn cut_face(ring_count: Size, rows: Int) -> (List<Bool>, Text) {
+  var frame = Frame.new((4 * rows + 8, rows))
+  draw_wood(edit frame, List.filled_by(ring_count, i => ring(2000 + i, 130)), ring_count - 1)
+
+  // With an odd number of rows, the pith is in the lower half of a cell in this one.
+  colors = frame.runs()[rows / 2 - 1].flat_map(run => run.text.char_list().map(glyph => {
+    if glyph == '▀' { run.style.background } else { run.style.color }
+  }))
+
+  is_lined = colors[rows + 2..=2 * rows].map(color => color != early_wood.color())
+  (is_lined, frame.text().lines()[rows - 1])
+}
+
+test "a line every two years leaves none after the first year" {
+  // A year is 1.75 pixels wide.
+  (is_lined, caption) = cut_face(12, rows: 23)
+  expect caption.contains("A line every 2 years")
+  expect is_lined[1..=7] == [false, false, true, true, false, false, true]
+}
