@@ -102,3 +102,25 @@ test "a line every two years leaves none after the first year" {
   expect caption.contains("A line every 2 years")
   expect is_lined[1..=7] == [false, false, true, true, false, false, true]
 }
+
+type RingCount = Int where 1 <= it <= 500
+type HalfRows = Int where 6 <= it <= 30
+
+test "the cut face has a line as often as its caption says, and no others" (
+  ring_count: RingCount,
+  half_rows: HalfRows,
+) {
+  rows = 2 * half_rows + 1
+  (is_lined, caption) = cut_face(ring_count, rows)
+  years = years_per_line(ring_count, F64(rows - 2))
+  expect caption.contains(if years == 1 { "The whole trunk" } else { "every {years} years" })
+
+  // A line is blurred over the pixels near it. The pith and the bark are left out.
+  spacing = F64(years * (rows - 2)) / F64(ring_count)
+  for pixel in 1..rows - 2 {
+    radius = F64(pixel).hypot(0.3)
+    from_line = (radius - (radius / spacing).round() * spacing).abs()
+    if from_line < 0.5 { expect is_lined[pixel] }
+    if from_line > 0.8 { expect not is_lined[pixel] }
+  }
+}
