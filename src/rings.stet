@@ -55,6 +55,11 @@ fn Wood.color_at(self, radius: F64) -> Paint? {
   if year is :good | :fair { late_wood } else { year.tint.mix(backdrop, 0.4) }
 }
 
+// The first ring begins at the pith.
+fn Wood.inner_edge(self, index: Size) -> F64 {
+  if index == 0 { 0.0 } else { @edges[index - 1] }
+}
+
 fn Wood.radius(self) -> F64 { @edges[@edges.size - 1] }
 
 pub fn draw_wood(edit frame: Frame, rings: [Ring], chosen: Size) {
@@ -102,8 +107,8 @@ fn draw_disc(
       band = wood.rings[first..].first_items(years)
       growth = F64(band.sum(ring => ring.width)) / F64(band.size)
       picture.blend(x, y, late_wood.mix(early_wood, 0.15 + growth / 130.0))
-      for edge in [max(first - 1, 0), first + band.size - 1] {
-        picture.blend(x, y, late_wood, 1.2 - (distance - wood.edges[edge] / pixel).abs() * 1.5)
+      for edge in [wood.inner_edge(first), wood.edges[first + band.size - 1]] {
+        picture.blend(x, y, late_wood, 1.2 - (distance - edge / pixel).abs() * 1.5)
       }
 
       picture.blend(x, y, highlight, 1.3 - (distance - wood.edges[chosen] / pixel).abs() * 1.7)
@@ -115,7 +120,7 @@ fn draw_disc(
 // straight.
 fn draw_magnified(edit picture: Picture, wood: Wood, chosen: Size, left: Size) {
   outer = wood.edges[chosen]
-  inner = outer - line_width - F64(wood.rings[chosen].width)
+  inner = wood.inner_edge(chosen)
   middle = (left + picture.width) / 2
   for y in 2..picture.height - 1 {
     bend = (y - picture.height / 2).pow(2) / picture.height
