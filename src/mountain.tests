@@ -5,12 +5,18 @@ fn Mountain.trees(self) -> List<Tree> {
 test "play begins with an old forest at the foot, whose rings go back to its seeds" (seed: Int) {
   mountain = Mountain.new(seed)
   expect mountain.year == 2000
-  expect mountain.tree_line() is some(step) and step < 10
+
+  // It's sown on the first three steps, and a cone can fall eight steps above its tree.
+  expect mountain.tree_line() is some(step) and step <= 10
   expect mountain.plots.count(plot => plot.cover is :rock) == rock_count
 
   living = mountain.trees().filter(tree => tree.is_alive())
   expect living.count(tree => tree.is_tall()) >= 5
   expect living.all(tree => tree.rings.map(ring => ring.year) == range_of(tree.first_year, 2000))
+}
+
+test "a cone that fell as far as it could has sometimes grown tall before play begins" {
+  expect Mountain.new(206).tree_line() == 10
 }
 
 fn range_of(first: Int, end: Int) -> List<Int> { List.filled_by(end - first, i => first + i) }
