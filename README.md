@@ -41,7 +41,7 @@ The map shows the whole mountain from above, with the snow of a usual winter. Th
 - Each spot's summer is exactly the year's, less a day for every three steps up, plus ten days beside a rock.
 - A spot's snow is at least that of its own hollow plus the drift from whatever is one step downhill, scaled by the year's snowfall. Its wind is between 15% and all of that year's open wind.
 - Soil is never lost. Trees that are planted or that spread begin as sprouts on soil, with a lifespan of 300 to 500 years.
-- The tree line is the highest living tree of 2 m or more. If the years that you pass end with one on the summit, the game is won, and it stays won.
+- The tree line is the highest living tree of 2 m or more. If the years that you pass end with one on the summit, the game is won, and it stays won. Passing one year never wins without one.
 
 **Your work**
 - You get three seeds and two rock moves a year. A seed is accepted whenever you have one and the spot is free soil, and a move whenever you have one, a rock and a free spot. Either uses up exactly one and changes no other spot, and a refusal changes nothing on the mountain. Nor does looking around, or lifting a rock and putting it back.

@@ -167,6 +167,12 @@ pub fn App.pass_years(edit self, years: Size) {
   claim @mountain.year == (old @mountain).year + years
   claim if years > 0 and @mountain.is_summit_forested() { @summit_year is not none }
 
+  // A new win is dated to one of these years. If that's the last, its tree is on the summit now.
+  claim if @summit_year is some(year) and old @summit_year is none {
+    (old @mountain).year < year <= @mountain.year
+      and (year < @mountain.year or @mountain.is_summit_forested())
+  }
+
   (soil_before, trees_before) = (@mountain.soil_line(), @mountain.tree_line())
   had_summit = @summit_year is not none
   for _ in 0..years {
