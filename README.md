@@ -21,7 +21,7 @@ The map shows the whole mountain from above, with the snow of a usual winter. Th
 | `s` | Look at winter or summer |
 | `?`, `q` | Help, quit |
 
-- Plant where the map is green. On brown soil the wind kills a seedling, and under a white drift it gets no summer.
+- Plant where the map is green. On brown soil the wind usually kills a seedling, and under a white drift it seldom gets any summer.
 - A rock catches snow just uphill of it, and brings the thaw ten days earlier on the spots around it.
 - Seeds need soil. A tree makes some uphill of itself when it's 30 years old, and more when it's 70.
 - In the open, trees stay mats and flags. A ribbon of them across the slope calms the wind for those above, but its drift buries the nearest ground.
@@ -35,7 +35,7 @@ The map shows the whole mountain from above, with the snow of a usual winter. Th
 - Each year, new weather is drawn once. Every living tree goes through the winter that this brings to its own spot, and then, unless it dies, the summer.
 - Winter leaves every branch under the snow as it was, and shortens every branch that sticks out. Each loses what the wind can take at its own height, or all of its length if the trunk is cut back below it. That cut is never smaller for sticking out farther, for thinner snow or for a stronger wind.
 - A shoot's growing days are those that end with it uncovered, less the first 30. The leader gains 4 mm for every 5 of its own, and a branch 1 mm for every 2, rounded up, until each is at its full size. Deeper snow never adds growth in a summer, or damage in a winter.
-- A tree dies exactly when it has lost every branch, has had too many empty rings in a row, or has reached its lifespan, and it's given the matching cause.
+- A tree dies exactly when it has lost every branch, has had too many empty rings in a row, or has reached its lifespan, and it's given a cause that fits. Empty rings are put down to the wind whenever it took something in each, however little.
 
 **The mountain**
 - Each spot's summer is exactly the year's, less a day for every three steps up, plus ten days beside a rock.
@@ -55,7 +55,9 @@ These are only tested:
 - How many millimeters the wind takes at a given height, how long a full branch is (it's proved to be at least 15 cm), and how much snow a given crown stops.
 - Each spot's exact snow and wind within those bounds, and so how far a drift or a calm reaches.
 - How the weather varies, how the mountain is first made, when trees spread and make soil, and the shapes that they take.
-- The keys, the news and all that's drawn. Tests compare the map's cells and the rings' figures with the mountain, but the side view and the cut face of a trunk have only a few examples.
-- The game's balance. Whole games on generated mountains test that careful play reaches the summit within three centuries, and that waiting doesn't.
+- What a bad ring blames. Tests work the year out again without each of the wind, the snow and the cold.
+- The map's advice. Tests compare each free spot's color with what a seed gets when it's really planted there.
+- The keys, the news and all that's drawn. Tests compare the map's cells, the rings' figures and the lines on a trunk's cut face with the mountain, but the side view has only a few examples.
+- The game's balance. Whole games on generated mountains test that careful play reaches the summit within three centuries, and that five centuries of waiting don't. Thousands of years of waiting sometimes do.
 
 In all other code, which includes moving between spots and drawing, the indexes and sums that the compiler can't prove are checked as the game runs.

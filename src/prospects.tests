@@ -21,7 +21,8 @@ test "five centuries of waiting don't come close" (seed: u8) {
   expect play(Int(seed), 500, working_years: 0).tree_line() is some(step) and step < 40
 }
 
-test "nor do thirty, in which the forest has renewed itself many times" {
+// Left for long enough, a forest can reach the summit by itself. See the question in NOTES.md.
+test "nor do thirty on these mountains, where the forest has renewed itself many times" {
   set_time_limit(120s)
   expect play(each(1..=4), 3000, working_years: 0).tree_line() is some(step) and step < 45
 }
