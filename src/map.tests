@@ -28,7 +28,10 @@ test "a dead tree's spot isn't green for snow that would go with the tree" {
   expect shown == ground(true, :exposed).background
 }
 
-test "each spot that takes a seed has the color of what that seed would get" (seed: Int) {
+// Each mountain is played for six centuries, so only a few are tried.
+type Seed = Int where 0 <= it < 16
+
+test "each spot that takes a seed has the color of what that seed would get" (seed: Seed) {
   set_time_limit(120s)
   expect_true_colors(Mountain.new(seed))
 
