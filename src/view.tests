@@ -5,8 +5,8 @@ import ./spots { Spot }
 type Game { app: App, session: ui.Session }
 
 // Starts a game, and leaves its opening page.
-fn Game.new(size: (Int, Int) = (80, 24)) -> Game {
-  var game = Game { app: App.new(1), session: ui.Session.new(size) }
+fn Game.new(size: (Int, Int) = (80, 24), seed: Int = 1) -> Game {
+  var game = Game { app: App.new(seed), session: ui.Session.new(size) }
   _ = game.press("\r")
   game
 }
@@ -20,9 +20,22 @@ fn Game.press(edit self, keys: Str) -> Text {
 // Walks to the highest spot whose plot passes the test.
 fn Game.go_to(edit self, is_wanted: fn(Plot) -> Bool) {
   index = @app.mountain.plots.find_last_where(is_wanted) else panic("there's no such plot")
-  spot = Spot.at(index)
-  _ = @press("HHHHHHHHkkkkkk" + "l".repeat(spot.step) + "j".repeat(spot.lane))
+  _ = @walk_to(Spot.at(index))
 }
+
+fn Game.walk_to(edit self, spot: Spot) -> Text {
+  @press("HHHHHHHHkkkkkk" + "l".repeat(spot.step) + "j".repeat(spot.lane))
+}
+
+// Names a spot as a player would, by its row of the map, counted from 1, and its altitude.
+fn at(row: Int, altitude: Int) -> Spot { Spot { step: (altitude - 3000) / 10, lane: row - 1 } }
+
+fn mark_at(screen: Str, spot: Spot) -> Char {
+  screen.lines().last_items(lanes + 3)[spot.lane].char_list()[spot.step]
+}
+
+// This line has the news, or the advice if there's none.
+fn advice_line(screen: Str) -> Text { screen.lines().last_items(2)[0].trim_end() }
 
 test "the screen opens on the old forest" {
   var game = Game.new()
@@ -105,6 +118,20 @@ test "the advice on open soil is about what a seed there would get" {
     game.app.move_cursor(spot.step - game.app.cursor.step, spot.lane - game.app.cursor.lane)
     expect game.press("").contains(outlook.advice)
   }
+}
+
+test "without color, the summit's soil and a dead tree's spot still say where to plant" {
+  set_time_limit(120s)
+  var game = Game.new(seed: 1101)
+  expect game.press("d".repeat(290)).contains("Year 4900")
+
+  screen = game.walk_to(at(2, 3470))
+  expect [at(1, 3570), at(1, 3590), at(3, 3570)].map(spot => mark_at(screen, spot))
+    == ['·', '_', '~']
+  expect screen.contains("Dead tree") and advice_line(screen).contains("would do well")
+
+  buried = game.walk_to(at(1, 3110))
+  expect buried.contains("Dead tree") and advice_line(buried).contains("would have no summer")
 }
 
 test "the header gives the year in which the summit was won" {
