@@ -134,6 +134,39 @@ test "without color, the summit's soil and a dead tree's spot still say where to
   expect buried.contains("Dead tree") and advice_line(buried).contains("would have no summer")
 }
 
+// What a player reads for each fate of a seed, on the map or in the line of advice.
+table told(outlook: Prospect) -> (Char, Str) {
+  :exposed   => ('_', "scour")
+  :sheltered => ('·', "would do well")
+  :late      => ('~', "would struggle")
+  :buried    => ('≈', "would have no summer")
+}
+
+// Each mountain is played for centuries, so only a few are tried.
+type Seed = Int where 0 <= it < 16
+
+test "wherever a seed can go, the text alone says what it would get there" (seed: Seed) {
+  set_time_limit(120s)
+  var game = Game.new()
+
+  // By then the summit has soil, and the ribbons that were planted are dying of old age.
+  game.app = App.at(forester.left_alone(seed, 2500))
+  _ = game.press("\r")
+  overview = game.walk_to(at(1, 3000))
+  shown = game.app.mountain
+  for index, plot in shown.plots {
+    spot = Spot.at(index)
+    (mark, words) = told(forester.outlook_once_planted(shown, spot) else continue)
+    if plot.cover is :open {
+      expect index == 0 or mark_at(overview, spot) == mark  // The cursor hides the first.
+    } else {
+      game.app.move_cursor(spot.step - game.app.cursor.step, spot.lane - game.app.cursor.lane)
+      advice = advice_line(game.press(""))
+      expect advice.contains(words) and advice.contains("Enter") and advice.ends_with(".")
+    }
+  }
+}
+
 test "the header gives the year in which the summit was won" {
   var game = Game.new()
   game.app = App.at(forester.play(1, 180, working_years: 10))
