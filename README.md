@@ -21,7 +21,7 @@ The map shows the whole mountain from above, with the snow of a usual winter. Th
 | `s` | Look at winter or summer |
 | `?`, `q` | Help, quit |
 
-- Plant where the map is green. On brown soil the wind usually kills a seedling, and under a white drift it seldom gets any summer.
+- Plant where the map is green (`·`). On brown soil (`_`) the wind usually kills a seedling, and under a white drift (`≈`) it seldom gets any summer. On a dead tree, the line of advice says how a seed would fare.
 - A rock catches snow just uphill of it, and brings the thaw ten days earlier on the spots around it.
 - Seeds need soil. A tree makes some uphill of itself when it's 30 years old, and more when it's 70.
 - In the open, trees stay mats and flags. A ribbon of them across the slope calms the wind for those above, but its drift buries the nearest ground.
@@ -56,7 +56,7 @@ These are only tested:
 - Each spot's exact snow and wind within those bounds, and so how far a drift or a calm reaches.
 - How the weather varies, how the mountain is first made, when trees spread and make soil, and the shapes that they take.
 - What a bad ring blames. Tests work the year out again without each of the wind, the snow and the cold.
-- The map's advice. Tests compare each free spot's color with what a seed gets when it's really planted there.
+- The map's advice. Tests compare each free spot's color, and its mark or its line of advice, with what a seed gets when it's really planted there.
 - The keys, the news and all that's drawn. Tests compare the map's cells and the rings' figures with the mountain, and the lines on a trunk's cut face with its caption, but the side view has only a few examples.
 - The game's balance. Whole games on generated mountains test that careful play reaches the summit within three centuries, and that five centuries of waiting don't. Thousands of years of waiting sometimes do.
 

@@ -66,7 +66,8 @@ pub fn draw(edit frame: Frame, mountain: Mountain, outlooks: [Prospect], cursor:
     if spot == cursor {
       frame.put(column, spot.lane, (cover?.glyph else "+").pad_end(cell_width), cursor_style)
     } else {
-      mark = cover else if spot.step >= summit { summit_mark } else { under.mark }
+      is_summit_scree = spot.step >= summit and not plot.has_soil
+      mark = cover else if is_summit_scree { summit_mark } else { under.mark }
       style = Style { color: mark.color, background: under.background, bold: cover is not none }
       frame.put(column, spot.lane, mark.glyph + " ".repeat(cell_width - 1), style)
     }

@@ -15,6 +15,14 @@ pub table Prospect | label: Str | advice: Str {
 const least_snow = (sprout_height * 100).ceil_div(70)
 const fewest_good_days = 20
 
+// This is the advice for a line that has something else to say too.
+pub table short_advice(outlook: Prospect) -> Str {
+  :exposed   => "The wind would scour a seed here."
+  :sheltered => "A seed would do well here."
+  :late      => "A seed would struggle in the late snow."
+  :buried    => "A seed would have no summer here."
+}
+
 // Returns the prospect at each spot: for a seed if the spot is free, or else for what stands there.
 pub fn outlooks(mountain: Mountain) -> List<Prospect> {
   (standing, for_seed) = (mountain.sites(usual), mountain.sites_for_seed(usual))

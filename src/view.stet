@@ -144,6 +144,8 @@ fn describe_tree(tree: Tree) -> Text {
   "{tree.form().title}, {meters(tree.crown.height)}, {tree.age().with_noun("ring", "rings")}"
 }
 
+const rings_hint = "Press Enter to see this trunk's rings."
+
 fn hint(app: App, outlook: Prospect) -> Text {
   if app.lifted is not none {
     return "Choose a place for the rock, and press m. Esc leaves it."
@@ -151,7 +153,8 @@ fn hint(app: App, outlook: Prospect) -> Text {
 
   match app.plot().cover {
     :rock => "A rock catches snow on its uphill side, and warms what's beside it. m moves it."
-    :tree(_) => "Press Enter to see this trunk's rings."
+    :tree(tree) if tree.is_alive() => rings_hint
+    :tree(_) => "{rings_hint} {prospects.short_advice(outlook)}"
     _ if not app.plot().has_soil => "Nothing can be planted here until older trees have made soil."
     else => outlook.advice
   }

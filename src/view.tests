@@ -80,7 +80,7 @@ fn glyph_for(plot: Plot, outlook: Prospect, step: Step) -> Char {
       :tall => '▲'
       :snag => '†'
     }
-    :open if step >= 57 => '^'
+    :open if step >= 57 and not plot.has_soil => '^'
     :open => match outlook {
       :exposed => if plot.has_soil { '_' } else { ' ' }
       :sheltered => if plot.has_soil { '·' } else { ' ' }
