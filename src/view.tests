@@ -260,6 +260,20 @@ test "each of a trunk's rings can be chosen, and shows its own record" {
   expect game.press("k").contains(", ring 11:")
 }
 
+test "the chart's arrow leaves the date under it whole" {
+  var game = Game.new((80, least_rows))
+  _ = game.walk_to(at(2, 3000))
+  year = each(1990..=1994)
+  screen = game.press("\r" + "h".repeat(1999 - year))
+  expect screen.contains("{year}, ring ")
+  dates = screen.lines().first_where(line => line.contains("╵1980")) else panic("it has no dates")
+  expect dates.contains("1990")
+
+  // 1999 is in the last of the 80 columns.
+  arrows = screen.lines().filter_map(line => line.char_list().find('▲'))
+  expect arrows == [79 - (1999 - year)]
+}
+
 test "a ring blames a cold summer, and not the little snow that lay in it" {
   var game = Game.new()
   game.app.pass_years(364)
