@@ -73,6 +73,47 @@ test "the chart scrolls to keep the chosen year in view" {
   expect chart(rings, 0)[2].starts_with("▲") and chart(rings, 99)[2] == "  ╵2090    ▲"
 }
 
+type Columns = Int where 12 <= it <= 200
+
+test "every date on the chart is whole and at its own year, and so is the arrow" (
+  ring_count: RingCount,
+  choice: u16,
+  columns: Columns,
+) {
+  // Play has no last year, so a date can have more than four digits.
+  first_year = each(1910, 9975, 123_456)
+  chosen = Int(choice) % ring_count
+  rings = List.filled_by(ring_count, i => ring(first_year + i, if i == chosen { 0 } else { 120 }))
+  var frame = Frame.new((columns, 6))
+  draw_chart(edit frame, rings, chosen)
+  rows = frame.text().lines().map(line => line.char_list())
+
+  // Only the chosen year has a cross for its bar.
+  [cross] = rows.filter_map(row => row.find('×')) else panic("there should be one cross")
+  expect rows.filter_map(row => row.find('▲')) == [cross]
+
+  var expected = List<(Int, Text)>()
+  for column in 0..min(columns, ring_count) {
+    year = first_year + chosen + column - cross
+    if year % 10 == 0 and column + 1 + "{year}".size <= columns {
+      expected.push((column + 1, "{year}"))
+    }
+  }
+
+  expect rows.flat_map(row => numbers_in(row)) == expected
+}
+
+// Returns each run of digits, and the column where it begins.
+fn numbers_in(row: [Char]) -> List<(Int, Text)> {
+  var numbers = List<(Int, Text)>(), column = 0
+  for run in row.chunks_by(glyph => glyph.is_digit()) {
+    if run[0].is_digit() { numbers.push((column, run.map(digit => "{digit}").join(""))) }
+    column += run.size
+  }
+
+  numbers
+}
+
 test "the wood has a line for every year, even where two had no growth" {
   wood = Wood.new([ring(2000, 80), ring(2001, 0, :snow), ring(2002, 0, :wind)])
   colors = List.filled_by(6, pixel => wood.color_at((F64(pixel) + 0.5) * magnified_pixel))
