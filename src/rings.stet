@@ -136,10 +136,11 @@ fn draw_magnified(edit picture: Picture, wood: Wood, chosen: Size, left: Size) {
 const bar_tops = ["▁", "▂", "▃", "▄", "▅", "▆", "▇", "█"]
 const widest_bar = 240
 
-// Draws a bar for each year that fits, with the chosen one in view, above a row of dates.
+// Draws a bar for each year that fits, with the chosen one in view. Below the bars are a row for
+// the arrow and a row of dates, so that neither can hide the other.
 pub fn draw_chart(edit frame: Frame, rings: [Ring], chosen: Size) {
   first = max(min(chosen - frame.columns / 2, rings.size - frame.columns), 0)
-  axis = frame.rows - 1
+  axis = frame.rows - 2
   for column, ring in rings[first..].first_items(frame.columns) {
     background: tui.Color = if first + column == chosen { :rgb(96, 96, 104) } else { :usual }
     style = Style { color: verdict(ring).tint.color(), background }
@@ -150,8 +151,9 @@ pub fn draw_chart(edit frame: Frame, rings: [Ring], chosen: Size) {
       frame.put(column, axis - 1 - level, glyph, style)
     }
 
-    is_dated = ring.year % 10 == 0 and column + 5 <= frame.columns
-    if is_dated { frame.put(column, axis, "╵{ring.year}", Style { dim: true }) }
+    date = "╵{ring.year}"
+    is_dated = ring.year % 10 == 0 and column + date.char_count() <= frame.columns
+    if is_dated { frame.put(column, axis + 1, date, Style { dim: true }) }
   }
 
   frame.put(chosen - first, axis, "▲", Style { color: :yellow })

@@ -57,20 +57,21 @@ test "a bad ring blames the trouble that the tree would have done best without" 
 }
 
 fn chart(rings: [Ring], chosen: Size) -> List<Text> {
-  var frame = Frame.new((12, 3))
+  var frame = Frame.new((12, 4))
   draw_chart(edit frame, rings, chosen)
   frame.text().lines().map(line => line.trim_end())
 }
 
 test "each year has a bar, and one with no growth has a cross" {
   rings = [ring(1998, 240), ring(1999, 0), ring(2000, 1), ring(2001, 150)]
-  expect chart(rings, 1) == ["█  ▂", "█×▁█", " ▲╵2000"]
+  expect chart(rings, 1) == ["█  ▂", "█×▁█", " ▲", "  ╵2000"]
 }
 
 test "the chart scrolls to keep the chosen year in view" {
   rings = List.filled_by(100, i => ring(2000 + i, if i == 50 { 0 } else { 120 }))
-  expect chart(rings, 50)[1..] == ["██████×█████", "      ▲2050"]
-  expect chart(rings, 0)[2].starts_with("▲") and chart(rings, 99)[2] == "  ╵2090    ▲"
+  expect chart(rings, 50)[1..] == ["██████×█████", "      ▲", "      ╵2050"]
+  expect chart(rings, 0)[2].starts_with("▲")
+  expect chart(rings, 99)[2..] == ["           ▲", "  ╵2090"]
 }
 
 type Columns = Int where 12 <= it <= 200

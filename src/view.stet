@@ -198,7 +198,7 @@ fn show_rings(tree: Tree, chosen: Size) {
   verdict = rings.verdict(ring)
   ui.label(life_story(tree), style: accent)
   ui.canvas((edit frame) => rings.draw_wood(edit frame, tree.rings, chosen))
-  ui.canvas(height: :fixed(5), (edit frame) => rings.draw_chart(edit frame, tree.rings, chosen))
+  ui.canvas(height: :fixed(6), (edit frame) => rings.draw_chart(edit frame, tree.rings, chosen))
   growth: Text = if ring.width == 0 { "no growth" } else { "{hundredths(ring.width)} mm" }
   ui.label("{ring.year}, ring {chosen + 1}: {growth}, {verdict.summary}.", style: Style {
     color: verdict.tint.color(),
