@@ -179,6 +179,15 @@ test "the header gives the year in which the summit was won" {
   expect game.press("d").contains("summit won in {won}")
 }
 
+test "the news says when the tree line is lost, and when it's back" {
+  set_time_limit(120s)
+  var game = Game.new(seed: 354)
+  screen = game.press("d".repeat(141) + " ".repeat(10))
+  expect screen.contains("Year 3420   Tree line lost")
+  expect advice_line(screen) == "The tree line is lost."
+  expect advice_line(game.press(" ")) == "The tree line rises to 3,240 m."
+}
+
 test "p plants a seed, or says why it can't" {
   var game = Game.new()
   expect game.press("LLp").contains("no soil here")
