@@ -1,7 +1,7 @@
 // A game in progress, and what the player can do in it. This knows nothing about the screen.
 import ./mountain { Mountain, Plot }
 import ./prospects
-import ./spots { Spot, lanes, steps }
+import ./spots { Spot, Step, lanes, steps }
 import ./units { altitude }
 import ./weather { Weather }
 
@@ -184,9 +184,8 @@ pub fn App.pass_years(edit self, years: Size) {
     @stop_for("The forest has reached the summit, after {year - mountain.first_year} years!")
   } else if @mountain.soil_line() > soil_before {
     @stop_for("There's new soil to plant in, up to {altitude(@mountain.soil_line())}.")
-  } else if @mountain.tree_line() is some(line) and line != trees_before {
-    verb = if trees_before is some(was) and was > line { "falls back" } else { "rises" }
-    @notice = "The tree line {verb} to {altitude(line)}."
+  } else if tree_line_news(trees_before, @mountain.tree_line()) is some(news) {
+    @notice = news
   } else {
     @notice = "{@mountain.year - 1} had {weather_report(@mountain.last_weather)}."
   }
@@ -195,6 +194,16 @@ pub fn App.pass_years(edit self, years: Size) {
 fn App.stop_for(edit self, news: Str) {
   @is_running = false
   @notice = news
+}
+
+fn tree_line_news(before: Step?, now: Step?) -> Text? {
+  // Any change is news, whether or not there's a tree line before it or after.
+  claim (result is none) == (now == before)
+
+  if now == before { return none }
+  line = try now
+  verb = if before is some(was) and was > line { "falls back" } else { "rises" }
+  "The tree line {verb} to {altitude(line)}."
 }
 
 fn weather_report(weather: Weather) -> Text {
