@@ -201,7 +201,7 @@ fn tree_line_news(before: Step?, now: Step?) -> Text? {
   claim (result is none) == (now == before)
 
   if now == before { return none }
-  line = try now
+  line = now else return "The tree line is lost."
   verb = if before is some(was) and was > line { "falls back" } else { "rises" }
   "The tree line {verb} to {altitude(line)}."
 }

@@ -49,6 +49,15 @@ test "each year's news says which way the tree line went, or else what the weath
   expect rises > 0 and falls > 0
 }
 
+test tree_line_news {
+  5, 5       => none
+  none, none => none
+  5, 6       => "The tree line rises to 3,060 m."
+  none, 0    => "The tree line rises to 3,000 m."
+  5, 4       => "The tree line falls back to 3,040 m."
+  0, none    => "The tree line is lost."
+}
+
 test weather_report {
   Weather {} => "the usual snow, steady winds and a fair summer"
   Weather { snowfall: 84, storminess: 131, summer: 89 } => "little snow, a great gale and a short summer"
