@@ -19,6 +19,30 @@ test "reaching the summit is announced once, stops the years, and isn't the end"
   expect not app.notice.contains("summit")
 }
 
+type Stride = Int where 1 <= it <= 40
+
+test "a win is dated to the first year with a 2 m tree on the summit, however time passes" (
+  seed: u8,
+  stride: Stride,
+) {
+  set_time_limit(120s)
+  planted = forester.play(Int(seed), 180, working_years: 10)
+  var app = App.at(planted), by_years = copy planted, first: Int? = none
+  while by_years.year < 2300 {
+    app.pass_years(stride)
+    for _ in 0..stride {
+      by_years.pass_year()
+      has_tall_tree = by_years.plots[57 * lanes..].any(plot => {
+        plot.cover is :tree(tree) and tree.is_alive() and tree.crown.height >= 2000
+      })
+
+      if first is none and has_tall_tree { first = by_years.year }
+    }
+
+    expect app.summit_year == first
+  }
+}
+
 test "the cursor starts where a seed would do well" (seed: Int) {
   var app = App.new(seed)
   app.plant()

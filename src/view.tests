@@ -179,6 +179,14 @@ test "the header gives the year in which the summit was won" {
   expect game.press("d").contains("summit won in {won}")
 }
 
+test "a win in the middle of a decade is dated to its own year" {
+  set_time_limit(120s)
+  var game = Game.new(seed: 1101)
+  screen = game.press("d".repeat(293))
+  expect screen.contains("Year 4930") and screen.contains("summit won in 4921")
+  expect advice_line(screen) == "The forest has reached the summit, after 2921 years!"
+}
+
 test "the news says when the tree line is lost, and when it's back" {
   set_time_limit(120s)
   var game = Game.new(seed: 354)
