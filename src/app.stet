@@ -28,7 +28,7 @@ pub type App {
   }
   // A lifted rock is still on the mountain, and there's a move left for it.
   claim if @lifted is some(from) {
-    @mountain.plot(from).cover is :rock and @mountain.rock_moves_left > 0
+    @mountain.plot(from).cover is :rock and @mountain.moves_left > 0
   }
   // A win is never taken back.
   claim every method { old @summit_year is none or @summit_year == old @summit_year }
@@ -79,7 +79,7 @@ pub fn App.plant(edit self) {
   claim if was.seeds_left > 0 and plot.has_soil and plot.is_free() {
     @plot().has_living_tree()
       and @mountain.seeds_left == was.seeds_left - 1
-      and @mountain.rock_moves_left == was.rock_moves_left
+      and @mountain.moves_left == was.moves_left
       and @mountain.year == was.year
   } else {
     identical(@mountain, was)
@@ -95,7 +95,7 @@ pub fn App.lift_or_set_rock(edit self) {
   claim if old @lifted is some(from) and was.plot(old @cursor).is_free() {
     @plot().cover is :rock
       and @mountain.plot(from).cover is :open
-      and @mountain.rock_moves_left == was.rock_moves_left - 1
+      and @mountain.moves_left == was.moves_left - 1
       and @mountain.seeds_left == was.seeds_left
       and @mountain.year == was.year
   } else {
@@ -103,9 +103,7 @@ pub fn App.lift_or_set_rock(edit self) {
   }
 
   // Any rock can be lifted while there's a move left.
-  claim if old @lifted is none
-      and was.plot(old @cursor).cover is :rock
-      and was.rock_moves_left > 0 {
+  claim if old @lifted is none and was.plot(old @cursor).cover is :rock and was.moves_left > 0 {
     @lifted == @cursor
   }
 

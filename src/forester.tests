@@ -30,7 +30,7 @@ fn shelter_bare_soil(edit mountain: Mountain) {
 }
 
 fn work_for_a_year(edit mountain: Mountain) {
-  for _ in 0..mountain.rock_moves_left { shelter_bare_soil(edit mountain) }
+  for _ in 0..mountain.moves_left { shelter_bare_soil(edit mountain) }
   for spot in seed_beds(mountain, :sheltered).first_items(mountain.seeds_left) {
     mountain.plant(spot)
   }

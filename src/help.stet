@@ -1,7 +1,7 @@
 // The page that opens the game and explains it.
 import extra/term_ui as ui
 import extra/tui { Run, Style }
-import ./mountain { rock_moves_per_year, seeds_per_year }
+import ./mountain { moves_per_year, seeds_per_year }
 
 const story = [
   "Grow a tree 2 m tall on the summit. The wind blows uphill, from the left, and scours any shoot that sticks out of the snow. A drift shelters a seedling, but one that lasts too long leaves it no summer.",
@@ -11,7 +11,7 @@ const story = [
 const keys: List<(Text, Text)> = [
   ("←↑↓→ or hjkl", "walk, or stride with H and L"),
   ("p", "plant a seed, {seeds_per_year} times a year"),
-  ("m", "lift a rock or set it down, {rock_moves_per_year} times a year"),
+  ("m", "lift a rock or set it down, {moves_per_year} times a year"),
   ("space, d, r", "pass a year, pass a decade, or let the years run"),
   ("enter", "read a trunk's growth rings"),
   ("s", "look at winter or summer"),

@@ -13,7 +13,7 @@ import ./weather { Climate, Weather }
 
 pub const first_year = 2000
 pub const seeds_per_year = 3
-pub const rock_moves_per_year = 2
+pub const moves_per_year = 2
 
 // The old forest is grown from seed before play begins, so that its rings are real.
 const years_of_old_forest = 90
@@ -48,7 +48,7 @@ pub type Mountain {
   pub readonly plots: List<Plot>,
   pub readonly last_weather: Weather = weather.usual,
   pub readonly seeds_left: Size = seeds_per_year,
-  pub readonly rock_moves_left: Size = rock_moves_per_year,
+  pub readonly moves_left: Size = moves_per_year,
   climate: Climate = Climate.new(),
   rng: Rng,
 } where plots.size == spot_count
@@ -63,9 +63,9 @@ pub type Mountain {
     }
   }
   // Only a new year brings more seeds and moves.
-  claim @seeds_left <= seeds_per_year and @rock_moves_left <= rock_moves_per_year
+  claim @seeds_left <= seeds_per_year and @moves_left <= moves_per_year
   claim every method except [pass_year] {
-    @seeds_left <= old @seeds_left and @rock_moves_left <= old @rock_moves_left
+    @seeds_left <= old @seeds_left and @moves_left <= old @moves_left
   }
 
 spec fn rocks_in(plots: [Plot]) -> Int { plots.count(plot => plot.cover is :rock) }
@@ -210,7 +210,7 @@ spec fn Plot.has_tree_of_two_meters(self) -> Bool {
 
 pub fn Mountain.pass_year(edit self) {
   claim @year == old @year + 1
-  claim @seeds_left == seeds_per_year and @rock_moves_left == rock_moves_per_year
+  claim @seeds_left == seeds_per_year and @moves_left == moves_per_year
 
   // Each tree that was alive is still there, with the rings that it had and one more.
   claim every i, plot in old @plots { has_one_more_ring(plot, @plots[i]) }
@@ -237,7 +237,7 @@ pub fn Mountain.pass_year(edit self) {
   @year += 1
   @spread()
   @seeds_left = seeds_per_year
-  @rock_moves_left = rock_moves_per_year
+  @moves_left = moves_per_year
 }
 
 spec fn has_one_more_ring(before: Plot, after: Plot) -> Bool {

@@ -4,7 +4,7 @@ import extra/tui { Run, Style }
 import ./app { App }
 import ./help
 import ./map
-import ./mountain { Mountain, Plot, rock_moves_per_year, seeds_per_year }
+import ./mountain { Mountain, Plot, moves_per_year, seeds_per_year }
 import ./profile
 import ./prospects { Prospect }
 import ./rings
@@ -116,7 +116,7 @@ fn header(app: App) {
       Run { text: "   Tree line {line}", style: Style { bold: true } },
       Run { text: goal(app), style: Style { dim: true } },
       Run { text: "   Seeds {tokens(mountain.seeds_left, seeds_per_year)}" },
-      Run { text: "   Moves {tokens(mountain.rock_moves_left, rock_moves_per_year)}" },
+      Run { text: "   Moves {tokens(mountain.moves_left, moves_per_year)}" },
     ],
     wraps: false,
   )

@@ -21,7 +21,7 @@ pub fn Mountain.plant(edit self, spot: Spot) {
   // It makes one seedling, and changes nothing else on the ground.
   claim if succeeds { @plot(spot).has_new_seedling() }
   claim every i, plot in old @plots { i == spot.index() or @plots[i] == plot }
-  claim @year == old @year and @rock_moves_left == old @rock_moves_left
+  claim @year == old @year and @moves_left == old @moves_left
 
   claim keeps_living_trees(old @plots, @plots)
 
@@ -35,17 +35,15 @@ pub fn Mountain.plant(edit self, spot: Spot) {
 // Fails unless there's a rock here that could be moved this year.
 pub fn Mountain.check_lift(self, spot: Spot) {
   if @plot(spot).cover is not :rock { fail Refusal.no_rock }
-  if @rock_moves_left == 0 { fail Refusal.no_moves }
+  if @moves_left == 0 { fail Refusal.no_moves }
 }
 
 pub fn Mountain.move_rock(edit self, from: Spot, to: Spot) {
   spec was_rock = (old @plots)[from.index()].cover is :rock
-  claim succeeds == (old @rock_moves_left > 0 and was_rock and (old @plots)[to.index()].is_free())
+  claim succeeds == (old @moves_left > 0 and was_rock and (old @plots)[to.index()].is_free())
   claim if fails { identical(self, old self) }
   claim if succeeds {
-    @rock_moves_left == old @rock_moves_left - 1
-      and @plot(from).cover is :open
-      and @plot(to).cover is :rock
+    @moves_left == old @moves_left - 1 and @plot(from).cover is :open and @plot(to).cover is :rock
   }
 
   // It changes nothing else on the ground.
@@ -62,7 +60,7 @@ pub fn Mountain.move_rock(edit self, from: Spot, to: Spot) {
   @plot(to).check_free()
   @plots[from.index()].cover = :open
   @plots[to.index()].cover = :rock
-  @rock_moves_left -= 1
+  @moves_left -= 1
 }
 
 fn Plot.check_free(self) {
