@@ -19,6 +19,7 @@ table tree_mark(form: Form) -> Mark {
   :sapling  => Mark { glyph: "∆", color: :rgb(20, 100, 50) }
   :tall     => Mark { glyph: "▲", color: :rgb(10, 80, 50) }
   :snag     => Mark { glyph: "†", color: :rgb(140, 120, 105) }
+  :stump    => Mark { glyph: "┴", color: :rgb(120, 72, 36) }
 }
 
 const rock_mark = Mark { glyph: "●", color: :rgb(30, 28, 36) }
@@ -86,24 +87,28 @@ fn cover_mark(plot: Plot) -> Mark? {
   }
 }
 
+// Two columns are one entry short, so the three with the shortest names share the last row.
 fn draw_key(edit frame: Frame, left: Int) {
-  snow = ground(true, :late).background
-  var covers = Form.all.map(form => (Ground { mark: tree_mark(form), background: snow }, form.name))
-  covers.push((Ground { mark: rock_mark, background: snow }, "rock"))
-  draw_key_column(edit frame, left, covers)
+  for row, form in Form.all.filter(form => form is not :mat) {
+    draw_key_entry(edit frame, left, row, on_snow(tree_mark(form)), form.name)
+  }
 
   scree = ground(false, :exposed)
   var grounds = Prospect.all.map(outlook => (ground(true, outlook), outlook.label))
   grounds.push((scree, "scree"))
   grounds.push((Ground { ..scree, mark: summit_mark }, "summit"))
-  draw_key_column(edit frame, left + 11, grounds)
-  frame.put(left + 11, grounds.size, "→ wind", Style { dim: true })
+  for row, (sample, name) in grounds { draw_key_entry(edit frame, left + 11, row, sample, name) }
+
+  last_row = grounds.size
+  draw_key_entry(edit frame, left, last_row, on_snow(tree_mark(:mat)), Form.mat.name)
+  draw_key_entry(edit frame, left + 6, last_row, on_snow(rock_mark), "rock")
+  frame.put(left + 13, last_row, "→ wind", Style { dim: true })
 }
 
-fn draw_key_column(edit frame: Frame, column: Int, entries: [(Ground, Str)]) {
-  for row, (sample, name) in entries {
-    style = Style { color: sample.mark.color, background: sample.background }
-    frame.put(column, row, sample.mark.glyph, style)
-    frame.put(column + 2, row, name, Style { dim: true })
-  }
+fn on_snow(mark: Mark) -> Ground { Ground { ..ground(true, :late), mark } }
+
+fn draw_key_entry(edit frame: Frame, column: Int, row: Int, sample: Ground, name: Str) {
+  style = Style { color: sample.mark.color, background: sample.background }
+  frame.put(column, row, sample.mark.glyph, style)
+  frame.put(column + 2, row, name, Style { dim: true })
 }

@@ -131,13 +131,14 @@ pub fn Mountain.plot(self, spot: Spot) -> read Plot { @plots[spot.index()] }
 
 pub fn Plot.has_living_tree(self) -> Bool { @cover is :tree(tree) and tree.is_alive() }
 
-// A seed or a rock can take the place of a dead tree.
+// A seed or a rock can take the place of a dead tree or a stump.
 pub fn Plot.is_free(self) -> Bool { @cover is not :rock and not @has_living_tree() }
 
 fn Plot.fence(self) -> Fence {
   match @cover {
     :open => 0
     :rock => rock_height
+    :tree(tree) if tree.is_stump() => 0
     :tree(tree) => if tree.is_alive() { tree.crown.fence_height() } else { tree.crown.height / 5 }
   }
 }
@@ -168,7 +169,7 @@ fn Mountain.obstacles(self) -> List<Obstacle> {
   })
 }
 
-// A dead tree stops only a little snow.
+// A dead tree stops only a little snow, and a stump is no more in the way than open ground.
 spec fn obstacles_in(plots: [Plot]) -> [Obstacle] {
   claim result.size == plots.size
 
@@ -179,6 +180,7 @@ spec fn obstacles_in(plots: [Plot]) -> [Obstacle] {
       hollow: plot.hollow,
       fence: tree.crown.fence_height(),
     }
+    :tree(stump) if stump.death is some(:felled) => Obstacle { hollow: plot.hollow }
     :tree(snag) => Obstacle { hollow: plot.hollow, fence: snag.crown.height / 5 }
   })
 }
@@ -272,7 +274,7 @@ fn Plot.live_year(edit self, year: Size, site: Site) {
   :tree(tree) = edit @cover else return
   if tree.is_alive() { return tree.live_year(site) }
 
-  // A snag stands for about as long as it lived, up to a point, and then it rots away.
+  // A snag or a stump stands for about as long as it lived, up to a point, and then it rots away.
   years_dead = year - (tree.first_year + tree.age())
   if years_dead > min(tree.age(), years_as_snag) { @cover = :open }
 }

@@ -264,3 +264,79 @@ test "a seed or a rock can replace a snag" {
   mountain.move_rock(at(5), at(1))
   expect mountain.trees().all(tree => tree.is_alive())
 }
+
+test "fellings and rocks share the year's two moves" {
+  var mountain = workplace()
+  for step in [0, 1] { mountain.plant(at(step)) }
+  mountain.fell(at(0))
+  if each(true, false) { mountain.fell(at(1)) } else { mountain.move_rock(at(5), at(4)) }
+  rock = Spot.at(mountain.plots.find_where(plot => plot.cover is :rock) else panic("it has one"))
+  expect mountain.move_rock(rock, at(3)) fails :no_moves
+  expect mountain.fell(at(6)) fails :no_moves_to_fell
+  expect mountain.fell(at(0)) fails :no_tree and mountain.seeds_left == 1
+
+  mountain.pass_year()
+  expect mountain.moves_left == 2
+}
+
+test "only a living tree can be felled" {
+  var mountain = workplace()
+  mountain.plant(at(0))
+  mountain.pass_year()
+  mountain.fell(at(6))
+  expect (mountain.tree_at(at(0)).form(), mountain.tree_at(at(6)).form()) == (:snag, :stump)
+  expect mountain.fell(at(each(0, 1, 5, 6))) fails :no_tree
+  expect mountain.moves_left == 1
+}
+
+test "a seed or a rock can replace a stump" {
+  var mountain = workplace()
+  mountain.pass_year()
+  mountain.fell(at(6))
+  if each(true, false) { mountain.plant(at(6)) } else { mountain.move_rock(at(5), at(6)) }
+  expect not mountain.plot(at(6)).is_free()
+}
+
+test "a stump keeps its rings, and rots in the same year as a tree that died with as many" {
+  spot = Spot { step: 20, lane: 3 }
+  age = each(1, 2, 29, 30, 39, 40, 41, 70)
+  var felled = with_one_seedling(spot), dead = with_one_seedling(spot)
+  dead.plots[spot.index()].cover = :tree(Tree.sprout(2000, lifespan: age))
+  for _ in 0..age {
+    felled.pass_year()
+    dead.pass_year()
+  }
+
+  rings = felled.tree_at(spot).rings
+  felled.fell(spot)
+  expect dead.tree_at(spot).death == :old_age
+  while dead.plot(spot).cover is :tree(snag) and not snag.is_alive() {
+    expect felled.tree_at(spot).rings == rings
+    felled.pass_year()
+    dead.pass_year()
+  }
+
+  expect felled.trees().all(tree => not tree.is_stump())
+}
+
+test "a stump catches no snow, calms no wind, and makes no soil or seedlings" (seed: u8) {
+  set_time_limit(120s)
+  var felled = Mountain.new(Int(seed))
+
+  // These include tall trees, creeping ones, and ones that are about to make soil.
+  for spot in felled.spots_with((_, _) => true) {
+    felled.moves_left = 1
+    felled.fell(spot)
+  }
+
+  var cleared = copy felled
+  for edit plot in cleared.plots {
+    if plot.cover is :tree(tree) and tree.is_stump() { plot.cover = :open }
+  }
+
+  expect felled.sites(weather.usual) == cleared.sites(weather.usual)
+  expect felled.tree_line() is none
+  for _ in 0..45 { felled.pass_year() }
+  expect felled.trees().is_empty()
+  expect felled.plots.map(plot => plot.has_soil) == cleared.plots.map(plot => plot.has_soil)
+}

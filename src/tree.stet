@@ -30,6 +30,7 @@ pub table Death | epitaph: Str {
   scoured       | "killed by the wind"
   smothered     | "starved of summer"
   old_age       | "died of old age"
+  felled        | "felled"
 }
 
 pub table Form | title: Str {
@@ -39,6 +40,7 @@ pub table Form | title: Str {
   sapling      | "Sapling"
   tall         | "Tall tree"
   snag         | "Dead tree"
+  stump        | "Stump"
 }
 
 pub type Tree {
@@ -66,6 +68,7 @@ pub spec fn Tree.is_sprout(self) -> Bool {
 }
 
 pub fn Tree.is_alive(self) -> Bool { @death is none }
+pub fn Tree.is_stump(self) -> Bool { @death == :felled }
 pub fn Tree.age(self) -> Size { @rings.size }
 pub fn Tree.is_tall(self) -> Bool { @is_alive() and @crown.height >= tall_height }
 
@@ -111,6 +114,7 @@ spec fn Tree.has_due_fate(self, in_spring: Crown) -> Bool {
     some(:scoured) => is_stripped or was_always_scoured
     some(:smothered) => not is_stripped and is_starved and not was_always_scoured
     some(:old_age) => not is_stripped and not is_starved and @rings.size >= @lifespan
+    some(:felled) => false
   }
 }
 
@@ -197,7 +201,15 @@ fn cause_of_death(crown: Crown, rings: [Ring], lifespan: Size) -> Death? {
   if rings.size >= lifespan { :old_age } else { none }
 }
 
+// A stump's crown is the one that was cut down, so it no longer stands in the wind.
+pub fn Tree.fell(edit self) {
+  proved require @is_alive()
+
+  @death = :felled
+}
+
 pub fn Tree.form(self) -> Form {
+  if @is_stump() { return :stump }
   if not @is_alive() { return :snag }
   if @age() < seedling_years { return :seedling }
   if @crown.height < flag_height { return :mat }

@@ -42,7 +42,21 @@ test "the screen opens on the old forest" {
   screen = game.press("")
   expect screen.contains("Year 2000   Tree line 3,0") and screen.contains("Seeds ●●●   Moves ●●")
   expect screen.count("▲") > 10
-  expect screen.contains(", seedling _ bare") and screen.contains("● rock     → wind")
+}
+
+test "the map's key has every mark, on the smallest screen" {
+  var game = Game.new((80, least_rows))
+  rows = game.press("").lines().last_items(lanes + 3).first_items(lanes)
+  key = rows.map(row => row.char_list()[61..].map(glyph => "{glyph}").join(""))
+  expect key.map(row => row.trim_end()) == [
+    ", seedling _ bare",
+    "Γ flag     · good",
+    "∆ sapling  ~ late",
+    "▲ tall     ≈ buried",
+    "† snag       scree",
+    "┴ stump    ^ summit",
+    "▂ mat ● rock → wind",
+  ]
 }
 
 test "the cursor stops at the edges" {
@@ -79,6 +93,7 @@ fn glyph_for(plot: Plot, outlook: Prospect, step: Step) -> Char {
       :sapling => '∆'
       :tall => '▲'
       :snag => '†'
+      :stump => '┴'
     }
     :open if step >= 57 and not plot.has_soil => '^'
     :open => match outlook {

@@ -1,13 +1,15 @@
-// A year's work: planting seeds and moving rocks.
+// A year's work: planting seeds, moving rocks and felling trees.
 part of mountain
 
-pub table Refusal | message: Str {
-  no_seeds        | "You have no seeds left this year."
-  no_moves        | "You can't move any more rocks this year."
-  no_soil         | "There's no soil here yet. It forms uphill of trees that have lived for 30 years."
-  no_rock         | "There's no rock here."
-  rock_in_the_way | "There's a rock in the way."
-  tree_in_the_way | "There's a living tree in the way."
+pub table Refusal  | message: Str {
+  no_seeds         | "You have no seeds left this year."
+  no_moves         | "You can't move any more rocks this year."
+  no_moves_to_fell | "You have no moves left this year to fell it with."
+  no_soil          | "There's no soil here yet. It forms uphill of trees that have lived for 30 years."
+  no_rock          | "There's no rock here."
+  no_tree          | "There's no living tree here."
+  rock_in_the_way  | "There's a rock in the way."
+  tree_in_the_way  | "There's a living tree in the way."
 }
 
 pub fn Mountain.plant(edit self, spot: Spot) {
@@ -61,6 +63,51 @@ pub fn Mountain.move_rock(edit self, from: Spot, to: Spot) {
   @plots[from.index()].cover = :open
   @plots[to.index()].cover = :rock
   @moves_left -= 1
+}
+
+// Fails unless there's a tree here that could be felled this year.
+pub fn Mountain.check_fell(self, spot: Spot) {
+  if not @plot(spot).has_living_tree() { fail Refusal.no_tree }
+  if @moves_left == 0 { fail Refusal.no_moves_to_fell }
+}
+
+pub fn Mountain.fell(edit self, spot: Spot) {
+  spec was = (old @plots)[spot.index()]
+  claim succeeds == (old @moves_left > 0 and was.has_living_tree())
+  claim if fails { identical(self, old self) }
+  claim if succeeds {
+    @moves_left == old @moves_left - 1 and @plot(spot).is_felled(was, @year)
+  }
+
+  // It changes nothing else on the ground.
+  claim every i, plot in old @plots {
+    @plots[i].has_soil == plot.has_soil and (i == spot.index() or @plots[i] == plot)
+  }
+
+  claim @year == old @year and @seeds_left == old @seeds_left
+
+  @check_fell(spot)
+  @plots[spot.index()].fell()
+  @moves_left -= 1
+}
+
+// A stump has exactly its tree's rings, one for each year before the felling. With none, there's no
+// stump.
+pub spec fn Plot.is_felled(self, was: Plot, year: Int) -> Bool {
+  :tree(tree) = was.cover else return false
+  if tree.rings.is_empty() { return @cover is :open }
+  @cover is :tree(stump)
+    and stump.death is some(:felled)
+    and stump.rings == tree.rings
+    and stump.first_year == tree.first_year
+    and stump.first_year + stump.rings.size == year
+}
+
+fn Plot.fell(edit self) {
+  proved require @has_living_tree()
+
+  :tree(tree) = edit @cover else return
+  if tree.age() > 0 { tree.fell() } else { @cover = :open }
 }
 
 fn Plot.check_free(self) {
