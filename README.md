@@ -21,7 +21,7 @@ The map shows the whole mountain from above, with the snow of a usual winter. Th
 | `s` | Look at winter or summer |
 | `?`, `q` | Help, quit |
 
-- Plant where the map is green (`·`). On brown soil (`_`) the wind usually kills a seedling, and under a white drift (`≈`) it seldom gets any summer. On a dead tree, the line of advice says how a seed would fare.
+- Plant where the map is green (`·`). On brown soil (`_`) the wind usually kills a seedling, and under a white drift (`≈`) it seldom gets any summer. On a dead tree or a stump, the line of advice says how a seed would fare.
 - A rock catches snow just uphill of it, and brings the thaw ten days earlier on the spots around it.
 - Seeds need soil. A tree makes some uphill of itself when it's 30 years old, and more when it's 70.
 - In the open, trees stay mats and flags. A ribbon of them across the slope calms the wind for those above, but its drift buries the nearest ground.

@@ -5,12 +5,22 @@ import ./mountain { rock_height }
 import ./picture { Paint, Picture, paint }
 import ./tree { Tree }
 
+const stump_height = 500
+
 // Where a figure stands in the picture, and how large to draw it.
 pub data Foot { x: Int, y: F64, pixels_per_meter: F64 }
 
 fn Foot.pixels(self, millimeters: Int) -> F64 { F64(millimeters) * @pixels_per_meter / 1000.0 }
 
-pub data Look { lit: Paint, shaded: Paint, scoured: Paint, bark: Paint, dead: Paint, rock: Paint }
+pub data Look {
+  lit: Paint,
+  shaded: Paint,
+  scoured: Paint,
+  bark: Paint,
+  dead: Paint,
+  cut: Paint,
+  rock: Paint,
+}
 
 pub const natural = Look {
   lit: paint(34, 104, 58),
@@ -18,11 +28,20 @@ pub const natural = Look {
   scoured: paint(166, 92, 44),
   bark: paint(78, 52, 36),
   dead: paint(112, 100, 94),
+  cut: paint(232, 170, 84),
   rock: paint(74, 72, 84),
 }
 
 pub fn Look.silhouette(color: Paint) -> Look {
-  Look { lit: color, shaded: color, scoured: color, bark: color, dead: color, rock: color }
+  Look {
+    lit: color,
+    shaded: color,
+    scoured: color,
+    bark: color,
+    dead: color,
+    cut: color,
+    rock: color,
+  }
 }
 
 pub fn draw_rock(edit picture: Picture, foot: Foot, look: Look) {
@@ -35,6 +54,7 @@ pub fn draw_rock(edit picture: Picture, foot: Foot, look: Look) {
 }
 
 pub fn draw_tree(edit picture: Picture, foot: Foot, tree: Tree, look: Look) {
+  if tree.is_stump() { return draw_stump(edit picture, foot, look) }
   top = foot.y + max(foot.pixels(tree.crown.height).round(), 1.0)
   picture.fill_column(
     foot.x,
@@ -49,6 +69,16 @@ pub fn draw_tree(edit picture: Picture, foot: Foot, tree: Tree, look: Look) {
     } else if branch.whorl() % 3 == 1 {
       draw_wedge(edit picture, foot, branch, foot.pixels(branch.length) / 2.0, 1.0, look.dead)
     }
+  }
+}
+
+// Every stump has the same shape, with roots that spread, so that it can't be taken for a seedling.
+fn draw_stump(edit picture: Picture, foot: Foot, look: Look) {
+  top = foot.y + foot.pixels(stump_height).round()
+  picture.fill_column(foot.x, foot.y - 1.0, top, look.bark)
+  picture.fill_column(foot.x, top - 1.0, top, look.cut)
+  for side in [-1, 1] {
+    picture.fill_column(foot.x + side, foot.y - 1.0, foot.y + 1.0, look.bark)
   }
 }
 

@@ -62,3 +62,8 @@ pub fn outlook_once_planted(mountain: Mountain, spot: Spot) -> Prospect? {
   planted.plant(spot) catch _ { return none }
   prospect(planted.sites(usual)[spot.index()])
 }
+
+// Returns their spots, lowest first.
+pub fn living_trees(mountain: Mountain) -> List<Spot> {
+  List.filled_by(spot_count, i => Spot.at(i)).filter(spot => mountain.plot(spot).has_living_tree())
+}

@@ -80,3 +80,12 @@ test "the cursor's own rock, snow and soil are over its marker, wherever it is" 
     expect column.has_snow_of(sites[cursor.index()].snow)
   }
 }
+
+test "a stump shows its cut face, and its tree is gone from the side view" {
+  var mountain = Mountain.new(1)
+  spot = Spot { step: 2, lane: 0 }
+  expect not column_at(mountain, spot).has(figures.natural.cut)
+  mountain.fell(spot)
+  stump = column_at(mountain, spot)
+  expect stump.has(figures.natural.cut) and not stump.has(figures.natural.dead)
+}

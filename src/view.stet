@@ -141,7 +141,8 @@ fn describe_spot(step: Step, plot: Plot, site: Site) -> Text {
 }
 
 fn describe_tree(tree: Tree) -> Text {
-  "{tree.form().title}, {meters(tree.crown.height)}, {tree.age().with_noun("ring", "rings")}"
+  height: Text = if tree.is_stump() { "" } else { ", {meters(tree.crown.height)}" }
+  "{tree.form().title}{height}, {tree.age().with_noun("ring", "rings")}"
 }
 
 const rings_hint = "Press Enter to see this trunk's rings."
@@ -215,7 +216,9 @@ fn life_story(tree: Tree) -> Text {
     some(death) => "{tree.first_year} to {tree.first_year + tree.age() - 1}, {death.epitaph}"
   }
 
-  "{describe_tree(tree)}, {life}"
+  // A tree is felled before it can live that year, so that's the year after its last ring.
+  date: Text = if tree.is_stump() { " in {tree.first_year + tree.age()}" } else { "" }
+  "{describe_tree(tree)}, {life}{date}"
 }
 
 fn describe_ring(ring: Ring) -> Text {

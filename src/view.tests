@@ -164,8 +164,16 @@ test "wherever a seed can go, the text alone says what it would get there" (seed
   set_time_limit(120s)
   var game = Game.new()
 
-  // By then the summit has soil, and the ribbons that were planted are dying of old age.
-  game.app = App.at(forester.left_alone(seed, 2500))
+  // By then the summit has soil, and the ribbons that were planted are dying of old age. Some
+  // trees are felled too.
+  var old_forest = forester.left_alone(seed, 2500)
+  for _ in 0..8 {
+    old_forest.pass_year()
+    trees = forester.living_trees(old_forest)
+    for spot in [trees[trees.size / 2], trees[trees.size - 1]] { old_forest.fell(spot) }
+  }
+
+  game.app = App.at(old_forest)
   _ = game.press("\r")
   overview = game.walk_to(at(1, 3000))
   shown = game.app.mountain
@@ -335,6 +343,39 @@ test "a seedling has no rings until it has lived a year, and keeps them when it 
   screen = game.press("    \r")
   expect screen.contains("2 rings, 2000 to 2001, starved of summer")
   expect screen.contains("2001, ring 2: no growth, too long under the snow.")
+}
+
+test "a stump has its own mark, and shows its tree's rings until it rots" {
+  var game = Game.new((80, least_rows)), felled = Mountain.new(1)
+  spot = at(1, 3020)
+  _ = game.walk_to(spot)
+  before = game.read_rings(69)
+  felled.fell(spot)
+  game.app = App.at(felled)
+  _ = game.press("\r")
+
+  screen = game.walk_to(spot)
+  expect mark_at(screen, spot) == '┴' and screen.contains("3,020 m: Stump, 69 rings. Snow ")
+  expect advice_line(screen).ends_with("rings. A seed would have no summer here.")
+  for (keys, year) in [("", 2000), ("dddd ", 2041)] {
+    expect game.press(keys).contains("Year {year}")
+    expect game.press("\r").starts_with("Stump, 69 rings, 1931 to 1999, felled in 2000")
+    _ = game.press("\r")
+    expect game.read_rings(69) == before
+  }
+
+  expect game.press(" ").contains("Year 2042") and game.app.plot().cover is :open
+}
+
+// Returns all that's shown under the title for each of the last rings of the trunk at the cursor.
+fn Game.read_rings(edit self, count: Size) -> List<Text> {
+  var pages = List<Text>()
+  for page in 0..count {
+    pages.push(@press(if page == 0 { "\r" } else { "h" }).lines()[1..].join("\n"))
+  }
+
+  _ = @press("\r")
+  pages
 }
 
 // Lets this much time go by, with a frame for each year that could pass in it.
