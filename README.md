@@ -15,7 +15,8 @@ The map shows the whole mountain from above, with the snow of a usual winter. Th
 |-|-|
 | Arrows or `hjkl` | Walk. `H` and `L`, or Page Down and Page Up, go eight steps |
 | `p` | Plant a seed, three times a year |
-| `m` | Lift a rock or set it down, twice a year. Esc leaves it where it was |
+| `m` | Lift a rock or set it down, for one of the year's two moves. Esc leaves it where it was |
+| `x` | Fell a living tree, for one of the same two moves. It asks first: `y` fells it, and `n` or Esc leaves it |
 | Space, `d`, `r` | Pass a year, pass a decade, or let the years run |
 | Enter | Read the rings of the trunk under the cursor |
 | `s` | Look at winter or summer |
@@ -25,6 +26,7 @@ The map shows the whole mountain from above, with the snow of a usual winter. Th
 - A rock catches snow just uphill of it, and brings the thaw ten days earlier on the spots around it.
 - Seeds need soil. A tree makes some uphill of itself when it's 30 years old, and more when it's 70.
 - In the open, trees stay mats and flags. A ribbon of them across the slope calms the wind for those above, but its drift buries the nearest ground.
+- If a tree buries ground that you need, fell it. Its stump (`┴`) catches no snow and calms no wind, and keeps its rings until it rots.
 
 ## What's proved
 **Rings**

@@ -5,8 +5,9 @@ import ./spots { Spot, Step, lanes, steps }
 import ./units { altitude }
 import ./weather { Weather }
 
-// `rings` shows the tree under the cursor, with the ring at this position chosen.
-pub type Screen = help | slope | rings(Size) | quitting
+// `rings` shows the tree under the cursor, with the ring at this position chosen. `felling` asks
+// whether to fell that tree.
+pub type Screen = help | slope | rings(Size) | felling | quitting
 
 pub type Season = winter | summer
 
@@ -23,9 +24,14 @@ pub type App {
   pub readonly summit_year: Int? = none,
 }
   // Only work and time change the mountain, so looking around or lifting a rock costs nothing.
-  claim every method except [plant, lift_or_set_rock, set_rock, pass_years] {
+  claim every method except [plant, lift_or_set_rock, set_rock, fell, pass_years] {
     identical(@mountain, old @mountain)
   }
+  // Only time, or a yes to the question, can take a living tree.
+  claim every method except [fell, pass_years] {
+    mountain.keeps_living_trees((old @mountain).plots, @mountain.plots)
+  }
+  claim every method except [ask_to_fell] { @screen is not :felling or old @screen is :felling }
   // A lifted rock is still on the mountain, and there's a move left for it.
   claim if @lifted is some(from) {
     @mountain.plot(from).cover is :rock and @mountain.moves_left > 0
@@ -132,6 +138,60 @@ fn App.set_rock(edit self, from: Spot) {
 
 pub fn App.put_rock_back(edit self) {
   if @lifted.take() is not none { @notice = "You leave the rock where it was." }
+}
+
+pub fn App.ask_to_fell(edit self) {
+  claim if @plot().has_living_tree() and @mountain.moves_left > 0 {
+    @screen is :felling
+  } else {
+    @screen == old @screen
+  }
+
+  claim @cursor == old @cursor and @lifted is none
+
+  @lifted = none
+  @mountain.check_fell(@cursor) catch refusal {
+    @notice = refusal.message
+    return
+  }
+
+  @notice = ""
+  @screen = :felling
+}
+
+// Answers yes. It does nothing unless the question was asked.
+pub fn App.fell(edit self) {
+  spec was = old @mountain
+  spec plot = was.plot(old @cursor)
+  claim if old @screen is :felling and plot.has_living_tree() and was.moves_left > 0 {
+    @plot().is_felled(plot, was.year)
+      and @mountain.moves_left == was.moves_left - 1
+      and @mountain.seeds_left == was.seeds_left
+      and @mountain.year == was.year
+  } else {
+    identical(@mountain, was)
+  }
+
+  // One yes fells one tree.
+  claim @screen is not :felling
+  claim every i, other in was.plots { i == (old @cursor).index() or @mountain.plots[i] == other }
+
+  if @screen is not :felling { return }
+  @screen = :slope
+  @lifted = none
+  trees_before = @mountain.tree_line()
+  @mountain.fell(@cursor) catch refusal {
+    @notice = refusal.message
+    return
+  }
+
+  @notice = "You fell the tree."
+  if tree_line_news(trees_before, @mountain.tree_line()) is some(news) { @notice.add(" {news}") }
+}
+
+pub fn App.spare_tree(edit self) {
+  @screen = :slope
+  @notice = "You leave the tree standing."
 }
 
 pub fn App.open_rings(edit self) {

@@ -11,7 +11,8 @@ const story = [
 const keys: List<(Text, Text)> = [
   ("←↑↓→ or hjkl", "walk, or stride with H and L"),
   ("p", "plant a seed, {seeds_per_year} times a year"),
-  ("m", "lift a rock or set it down, {moves_per_year} times a year"),
+  ("m", "lift a rock or set it down, for one of {moves_per_year} moves a year"),
+  ("x", "fell a living tree, for one of the same moves"),
   ("space, d, r", "pass a year, pass a decade, or let the years run"),
   ("enter", "read a trunk's growth rings"),
   ("s", "look at winter or summer"),

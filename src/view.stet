@@ -47,6 +47,10 @@ fn show_screen(edit app: App) {
       show_rings(tree, chosen)
       handle_ring_keys(edit app)
     }
+    :felling => {
+      show_slope(app)
+      felling_dialog(edit app)
+    }
     :quitting => {
       show_slope(app)
       quit_dialog(edit app)
@@ -57,6 +61,15 @@ fn show_screen(edit app: App) {
 fn handle_help_keys(edit app: App) {
   if is_either_pressed(:enter, ' ') or is_either_pressed(:escape, '?') { app.return_to_slope() }
   if ui.is_pressed(:char('q')) { app.ask_to_quit() }
+}
+
+fn felling_dialog(edit app: App) {
+  ui.dialog("fell", "Fell this tree?", () => {
+    ui.text("It takes a move, and can't be undone.")
+    key_line([("y", "fell it"), ("n", "leave it")])
+    if ui.is_pressed(:char('y')) { app.fell() }
+    if is_either_pressed(:escape, 'n') { app.spare_tree() }
+  })
 }
 
 fn quit_dialog(edit app: App) {
@@ -98,6 +111,7 @@ fn show_mountain(app: App, shown: Mountain) {
     ("←↑↓→", "go"),
     ("p", "plant"),
     ("m", "rock"),
+    ("x", "cut"),
     ("space", "year"),
     ("r", if app.is_running { "stop" } else { "run" }),
     ("enter", "rings"),
@@ -161,14 +175,15 @@ fn hint(app: App, outlook: Prospect) -> Text {
   }
 }
 
+// The slope's keys fill all 80 columns, so there's no gap after the last.
 fn key_line(keys: [(Str, Str)]) {
-  ui.styled_text(
-    runs: keys.flat_map(((key, action)) => [
-      Run { text: key, style: Style { bold: true } },
-      Run { text: " {action}  ", style: Style { dim: true } },
-    ]),
-    wraps: false,
-  )
+  runs = keys.flat_map(((key, action)) => [
+    Run { text: "  " },
+    Run { text: key, style: Style { bold: true } },
+    Run { text: " {action}", style: Style { dim: true } },
+  ])
+
+  ui.styled_text(runs: runs[1..], wraps: false)
 }
 
 fn is_either_pressed(key: tui.Key, letter: Char) -> Bool {
@@ -184,6 +199,7 @@ fn handle_slope_keys(edit app: App) {
   if is_either_pressed(:page_up, 'L') { app.move_cursor(stride, 0) }
   if ui.is_pressed(:char('p')) { app.plant() }
   if ui.is_pressed(:char('m')) { app.lift_or_set_rock() }
+  if ui.is_pressed(:char('x')) { app.ask_to_fell() }
   if ui.is_pressed(:escape) { app.put_rock_back() }
   if ui.is_pressed(:char(' ')) { app.pass_years(1) }
   if ui.is_pressed(:char('d')) { app.pass_years(10) }

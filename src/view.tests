@@ -27,6 +27,11 @@ fn Game.walk_to(edit self, spot: Spot) -> Text {
   @press("HHHHHHHHkkkkkk" + "l".repeat(spot.step) + "j".repeat(spot.lane))
 }
 
+// This is much quicker than walking, which draws the screen for each key.
+fn Game.jump_to(edit self, spot: Spot) {
+  @app.move_cursor(spot.step - @app.cursor.step, spot.lane - @app.cursor.lane)
+}
+
 // Names a spot as a player would, by its row of the map, counted from 1, and its altitude.
 fn at(row: Int, altitude: Int) -> Spot { Spot { step: (altitude - 3000) / 10, lane: row - 1 } }
 
@@ -130,7 +135,7 @@ test "the advice on open soil is about what a seed there would get" {
     spot = Spot.at(index)
     if plot.cover is not :open { continue }
     outlook = forester.outlook_once_planted(shown, spot) else continue
-    game.app.move_cursor(spot.step - game.app.cursor.step, spot.lane - game.app.cursor.lane)
+    game.jump_to(spot)
     expect game.press("").contains(outlook.advice)
   }
 }
@@ -183,7 +188,7 @@ test "wherever a seed can go, the text alone says what it would get there" (seed
     if plot.cover is :open {
       expect index == 0 or mark_at(overview, spot) == mark  // The cursor hides the first.
     } else {
-      game.app.move_cursor(spot.step - game.app.cursor.step, spot.lane - game.app.cursor.lane)
+      game.jump_to(spot)
       advice = advice_line(game.press(""))
       expect advice.contains(words) and advice.contains("Enter") and advice.ends_with(".")
     }
@@ -243,6 +248,88 @@ test "a rock that's put back costs nothing" {
   game.go_to(plot => plot.cover is :rock)
   screen = game.press(each("mm", "mh\x1b"))
   expect screen.contains("You leave the rock") and screen.contains("Moves ●●")
+}
+
+test "felling a tree takes its drift away at once, for one of the two moves" {
+  var game = Game.new()
+  expect game.walk_to(at(1, 3030)).contains("Snow 1.66 m")
+  expect game.press("hx").contains("Fell this tree?") and game.app.plot().has_living_tree()
+  expect advice_line(game.press("y")) == "You fell the tree."
+  once = game.press("l")
+  expect once.contains("Snow 1.38 m") and once.contains("Moves ●○")
+  expect once.contains("Tree line 3,020 m")
+  twice = game.press("hhxyll")
+  expect twice.contains("Snow 1.00 m") and twice.contains("Moves ○○")
+
+  plots = game.app.mountain.plots
+  _ = game.walk_to(at(2, 3000))
+  expect advice_line(game.press("xy")) == "You have no moves left this year to fell it with."
+  _ = game.walk_to(at(2, 3120))
+  expect advice_line(game.press("m")) == "You can't move any more rocks this year."
+  expect advice_line(game.press("x")) == "There's no living tree here."
+  expect game.press("").contains("Seeds ●●●") and game.app.mountain.plots == plots
+}
+
+test "a felling that's called off or refused costs nothing" {
+  var game = Game.new()
+  (spot, keys, news) = each(
+    (at(1, 3020), "xn", "You leave the tree standing."),
+    (at(1, 3020), "x\x1b", "You leave the tree standing."),
+    (at(1, 3000), "x", "There's no living tree here."),
+    (at(2, 3120), "x", "There's no living tree here."),
+  )
+
+  _ = game.walk_to(spot)
+  screen = game.press(keys)
+  expect advice_line(screen) == news and not screen.contains("Fell this tree?")
+  expect game.press("y").contains("Moves ●●") and game.app.mountain.plots == Mountain.new(1).plots
+}
+
+test "no other key answers the question, or moves it to another tree" {
+  var game = Game.new()
+  _ = game.walk_to(at(1, 3020))
+  expect game.press("xxhjpm drq?\r").contains("Fell this tree?")
+  expect game.app.cursor == at(1, 3020) and game.app.mountain.plots == Mountain.new(1).plots
+}
+
+test "a felled seedling with no ring leaves open soil, and its seed is spent" {
+  var game = Game.new()
+  _ = game.walk_to(at(1, 3000))
+  screen = game.press("pxy")
+  expect screen.contains("3,000 m: Soil.") and screen.contains("Seeds ●●○   Moves ●○")
+  expect game.app.mountain.plots == Mountain.new(1).plots
+}
+
+test "x puts a lifted rock back, whatever comes of it" {
+  var game = Game.new()
+  _ = game.walk_to(at(2, 3120))
+  _ = game.press("m" + each("x", "hx", "HHxn", "HHxy"))
+  expect game.app.lifted is none and game.app.mountain.plot(at(2, 3120)).cover is :rock
+}
+
+test "a felling that lowers or loses the tree line says so, and a win stays won" {
+  set_time_limit(120s)
+  var game = Game.new()
+  game.app = App.at(forester.play(1, 300, working_years: 10))
+  _ = game.press("\r ")
+  won = game.app.summit_year else panic("the summit has a tall tree")
+  while game.app.mountain.tree_line() is some(was) {
+    highest = game.app.mountain.plots.find_last_where(plot => {
+      plot.cover is :tree(tree) and tree.is_tall()
+    })
+
+    game.jump_to(Spot.at(highest else panic("the tree line has a tall tree")))
+    screen = game.press("xy")
+    (line, news) = match game.app.mountain.tree_line() {
+      none => ("lost", " The tree line is lost.")
+      some(now) if now == was => (altitude(now), "")
+      some(now) => (altitude(now), " The tree line falls back to {altitude(now)}.")
+    }
+
+    expect advice_line(screen) == "You fell the tree.{news}"
+    expect screen.contains("Tree line {line}, summit won in {won}")
+    if game.app.mountain.moves_left == 0 and line != "lost" { _ = game.press(" ") }
+  }
 }
 
 test "space passes a year, and d passes ten" {
@@ -346,15 +433,11 @@ test "a seedling has no rings until it has lived a year, and keeps them when it 
 }
 
 test "a stump has its own mark, and shows its tree's rings until it rots" {
-  var game = Game.new((80, least_rows)), felled = Mountain.new(1)
+  var game = Game.new((80, least_rows))
   spot = at(1, 3020)
   _ = game.walk_to(spot)
   before = game.read_rings(69)
-  felled.fell(spot)
-  game.app = App.at(felled)
-  _ = game.press("\r")
-
-  screen = game.walk_to(spot)
+  screen = game.press("xyhl")
   expect mark_at(screen, spot) == '┴' and screen.contains("3,020 m: Stump, 69 rings. Snow ")
   expect advice_line(screen).ends_with("rings. A seed would have no summer here.")
   for (keys, year) in [("", 2000), ("dddd ", 2041)] {
@@ -406,6 +489,26 @@ test "running years wait for a carried rock, and for a look at some rings" {
   expect game.wait(1s).contains("Year 2004")
 }
 
+test "running years wait for the answer to a felling, and then go on" {
+  var game = Game.new()
+  _ = game.walk_to(at(1, 3020))
+  _ = game.press("rx")
+  expect game.wait(1s).contains("Year 2000")
+  _ = game.press(each("y", "n", "\x1b"))
+  expect game.wait(1s).contains("Year 2004")
+}
+
+test "x doesn't ask about a tree that dies in a year that has just come due" {
+  var game = Game.new()
+
+  // This seedling starves in the glade in 2001.
+  _ = game.press("HHHHkkkkkkjjjlllp r")
+  expect game.app.plot().has_living_tree()
+  game.session.advance(running_year)
+  screen = game.press("x")
+  expect screen.contains("Year 2002") and advice_line(screen) == "There's no living tree here."
+}
+
 test "running years stop when there's new soil" {
   var game = Game.new()
   _ = game.press("pr")
@@ -418,8 +521,15 @@ test "the game opens on its help, which fits the smallest screen" {
   var game = Game { app: App.new(1), session: ui.Session.new((80, least_rows)) }
   opening = game.press("")
   expect opening.contains("Raising the Tree Line") and opening.contains("Press Enter")
+  expect opening.contains("x              fell a living tree") and not opening.contains("…")
   expect game.press("\r").contains("q quit")
   expect game.press("?") == opening
+}
+
+test "the line of keys fits the smallest screen, even while the years run" {
+  var game = Game.new((80, least_rows))
+  expect game.press("r").lines()[least_rows - 1]
+    == "←↑↓→ go  p plant  m rock  x cut  space year  r stop  enter rings  ? help  q quit"
 }
 
 test "q asks before it throws the forest away" {

@@ -115,7 +115,7 @@ fn Plot.check_free(self) {
   if @has_living_tree() { fail Refusal.tree_in_the_way }
 }
 
-spec fn keeps_living_trees(before: [Plot], after: [Plot]) -> Bool {
+pub spec fn keeps_living_trees(before: [Plot], after: [Plot]) -> Bool {
   every i, plot in before {
     if plot.cover is :tree(tree) and tree.death is none { after[i] == plot }
   }
