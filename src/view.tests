@@ -575,6 +575,53 @@ test "no keys break the screen, lose a rock or take a ring from a living tree" (
   }
 }
 
+table Work | keys: Str {
+  ask      | "x"
+  fell     | "xy"
+  yes      | "y"
+  no       | "n"
+  escape   | "\x1b"
+  rock     | "m"
+  plant    | "p"
+  rings    | "\r"
+  uphill   | "l"
+  downhill | "h"
+  across   | "j"
+  year     | " "
+}
+
+test "only a yes takes a living tree, and a year never has more than two moves" (work: List<Work>) {
+  set_time_limit(120s)
+  var game = Game.new(), moves = 0
+
+  // Bring a rock to the trees, so that a few keys can reach both.
+  for (spot, keys) in [(at(2, 3120), "m"), (at(1, 3000), "m ")] {
+    game.jump_to(spot)
+    _ = game.press(keys)
+  }
+
+  var screen = game.press("l")
+  for key in work.first_items(40).flat_map(step => step.keys.char_list()) {
+    (before, cursor) = (copy game.app.mountain, game.app.cursor)
+    is_yes = key == 'y' and screen.contains("Fell this tree?")
+    screen = game.press("{key}")
+    now = game.app.mountain
+    if now.year > before.year {
+      moves = 0
+      continue
+    }
+
+    felled = forester.living_trees(before).filter(spot => now.plot(spot) != before.plot(spot))
+    expect felled == if is_yes { [cursor] } else { [] }
+    moves += felled.size
+    for index, was in before.plots {
+      if was.cover is :rock and now.plots[index].cover is not :rock { moves += 1 }
+    }
+
+    expect moves <= 2 and now.moves_left == 2 - moves
+  }
+}
+
 test "any trunk's rings can be drawn on a large screen" (
   years: u8,
   columns: u8,
