@@ -60,6 +60,6 @@ These are only tested:
 - What a bad ring blames. Tests work the year out again without each of the wind, the snow and the cold.
 - The map's advice. Tests compare each free spot's color, and its mark or its line of advice, with what a seed gets when it's really planted there.
 - The keys, the news and all that's drawn. Tests compare the map's cells and the rings' figures with the mountain, the chart's dates with its bars, the lines on a trunk's cut face with its caption, and the side view's rock, snow and soil with the cursor's spot. The side view's trees have only a few examples.
-- The game's balance. Whole games on generated mountains test that careful play reaches the summit within three centuries, and that five centuries of waiting don't. Thousands of years of waiting sometimes do.
+- The game's balance. Whole games on generated mountains test that careful play reaches the summit within three centuries, and that five centuries of waiting don't. Thousands of years of waiting sometimes do. One game tests that felling can rescue a summit that a ribbon has buried.
 
 In all other code, which includes moving between spots and drawing, the indexes and sums that the compiler can't prove are checked as the game runs.

@@ -67,3 +67,45 @@ pub fn outlook_once_planted(mountain: Mountain, spot: Spot) -> Prospect? {
 pub fn living_trees(mountain: Mountain) -> List<Spot> {
   List.filled_by(spot_count, i => Spot.at(i)).filter(spot => mountain.plot(spot).has_living_tree())
 }
+
+// Plays carefully until a ribbon stands just below the summit, and then waits for it to grow tall.
+pub fn with_ribbon_below_summit(seed: Int) -> Mountain {
+  var mountain = Mountain.new(seed)
+  while mountain.year < 2400 {
+    for _ in 0..mountain.moves_left { shelter_bare_soil(edit mountain) }
+    plant_green_spots(edit mountain, min(mountain.soil_line() - 3, 52), 56)
+    mountain.pass_year()
+  }
+
+  mountain
+}
+
+fn plant_green_spots(edit mountain: Mountain, lowest: Int, highest: Int) {
+  for index, outlook in prospects.outlooks(mountain) {
+    spot = Spot.at(index)
+    plot = mountain.plot(spot)
+    is_green = plot.has_soil and plot.is_free() and outlook is :sheltered
+    if is_green and lowest <= spot.step <= highest and mountain.seeds_left > 0 {
+      mountain.plant(spot)
+    }
+  }
+}
+
+// Plants the summit's green spots, and a windbreak well below it, until it's won or the years are
+// up. A forester who `fells` also takes out whatever stands between the two.
+pub fn wins_summit(take mountain: Mountain, years: Int, fells: Bool) -> Bool {
+  for _ in 0..years {
+    if mountain.is_summit_forested() { return true }
+    if fells {
+      ribbon = living_trees(mountain).filter(spot => 52 <= spot.step <= 56)
+      for spot in ribbon.last_items(mountain.moves_left) { mountain.fell(spot) }
+    }
+
+    for _ in 0..mountain.moves_left { shelter_bare_soil(edit mountain) }
+    plant_green_spots(edit mountain, 57, 59)
+    plant_green_spots(edit mountain, 47, 51)
+    mountain.pass_year()
+  }
+
+  mountain.is_summit_forested()
+}

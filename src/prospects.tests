@@ -21,7 +21,7 @@ test "five centuries of waiting don't come close" (seed: u8) {
   expect play(Int(seed), 500, working_years: 0).tree_line() is some(step) and step < 40
 }
 
-// Left for long enough, a forest can reach the summit by itself. See the question in NOTES.md.
+// Left for long enough, a forest can reach the summit by itself, as NOTES.md allows.
 test "nor do thirty on these mountains, where the forest has renewed itself many times" {
   set_time_limit(120s)
   expect play(each(1..=4), 3000, working_years: 0).tree_line() is some(step) and step < 45
@@ -36,4 +36,11 @@ test "the forest grows in narrow ribbons, with glades between them" {
 
   ribbons = is_wooded.chunks_by(wooded => wooded).filter(run => run[0]).map(run => run.size)
   expect ribbons.size >= 6 and ribbons.all(width => width <= 4)
+}
+
+test "felling rescues a game in which a ribbon has buried the summit" {
+  set_time_limit(120s)
+  buried = forester.with_ribbon_below_summit(2)
+  expect not forester.wins_summit(buried, 400, fells: false)
+  expect forester.wins_summit(buried, 400, fells: true)
 }
