@@ -33,6 +33,13 @@ fn main() {
   terminal.add(" ".bytes)
   wait_for(terminal, edit screen, "Year 2001")
 
+  // Fell the tree in the first row at 3,020 m, and read its stump.
+  terminal.add("HHHHkkkkkkllx".bytes)
+  wait_for(terminal, edit screen, "Fell this tree?")
+  terminal.add("y\r".bytes)
+  wait_for(terminal, edit screen, "Stump, 70 rings, 1931 to 2000, felled in 2001")
+  terminal.add("\r".bytes)
+
   // Play has no last year, so try one long after the old forest has died of age.
   terminal.add("d".repeat(200).bytes)
   wait_for(terminal, edit screen, "Year 4001")
