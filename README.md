@@ -30,24 +30,24 @@ The map shows the whole mountain from above, with the snow of a usual winter. Th
 
 ## What's proved
 **Rings**
-- Every living tree has exactly one ring for each year from its first until now, whether or not it grew. Each year adds one ring to every tree that began it alive, and changes none of its earlier rings. A dead tree stays as it was until it's due to rot, unless you replace it.
+- Every living tree has exactly one ring for each year from its first until now, whether or not it grew. Each year adds one ring to every tree that began it alive, and changes none of its earlier rings. A stump has exactly the rings that its tree had, one for each year before the felling. A dead tree or a stump stays as it was until it's due to rot, unless you replace it.
 - Each new ring is true: it has that year's snow, the days that the tip was uncovered, the share of the branches that the wind took, and the width that follows from those branches' days and losses. It shows damage exactly when a branch stuck out, and it's empty if the tip had no growing day.
 
 **A tree's year**
 - Each year, new weather is drawn once. Every living tree goes through the winter that this brings to its own spot, and then, unless it dies, the summer.
 - Winter leaves every branch under the snow as it was, and shortens every branch that sticks out. Each loses what the wind can take at its own height, or all of its length if the trunk is cut back below it. That cut is never smaller for sticking out farther, for thinner snow or for a stronger wind.
 - A shoot's growing days are those that end with it uncovered, less the first 30. The leader gains 4 mm for every 5 of its own, and a branch 1 mm for every 2, rounded up, until each is at its full size. Deeper snow never adds growth in a summer, or damage in a winter.
-- A tree dies exactly when it has lost every branch, has had too many empty rings in a row, or has reached its lifespan, and it's given a cause that fits. Empty rings are put down to the wind whenever it took something in each, however little.
+- Unless you fell it, a tree dies exactly when it has lost every branch, has had too many empty rings in a row, or has reached its lifespan, and it's given a cause that fits. Empty rings are put down to the wind whenever it took something in each, however little.
 
 **The mountain**
 - Each spot's summer is exactly the year's, less a day for every three steps up, plus ten days beside a rock.
 - A spot's snow is at least that of its own hollow plus the drift from whatever is one step downhill, scaled by the year's snowfall. Its wind is between 15% and all of that year's open wind.
 - Soil is never lost. Trees that are planted or that spread begin as sprouts on soil, with a lifespan of 300 to 500 years.
-- The tree line is the highest living tree of 2 m or more. If the years that you pass end with one on the summit, the game is won, and it stays won. Passing one year never wins without one.
+- The tree line is the highest living tree of 2 m or more. If the years that you pass end with one on the summit, the game is won, and it stays won, even if you fell that tree. Passing one year never wins without one.
 
 **Your work**
-- You get three seeds and two rock moves a year. A seed is accepted whenever you have one and the spot is free soil, and a move whenever you have one, a rock and a free spot. Either uses up exactly one and changes no other spot, and a refusal changes nothing on the mountain. Nor does looking around, or lifting a rock and putting it back.
-- Once the mountain is made, no rock appears or vanishes. Planting and moving rocks never harm a living tree directly, though they can change its snow.
+- You get three seeds and two moves a year, and rocks and fellings share the moves. A seed is accepted whenever you have one and the spot is free soil. With a move left, a rock can go to any free spot, and any living tree can be felled. Each uses up exactly one seed or move and changes no other spot's tree, rock or soil, and a refusal changes nothing on the mountain. Nor does looking around, lifting a rock and putting it back, or calling off a felling.
+- Once the mountain is made, no rock appears or vanishes. Nothing that you do harms a living tree directly, though it can change its snow, except a yes to the question of felling. That takes the tree at the cursor, and leaves a stump, or open ground if it had no ring.
 
 **Crashes.** In the modules for the seasons, crowns, trees, drifts, weather and mountain, no index, division or sum can fail, and no length, wind or count of days can leave its range. That leaves out the count of years, and the check that the mountain has some soil.
 
@@ -57,6 +57,9 @@ These are only tested:
 - How many millimeters the wind takes at a given height, how long a full branch is (it's proved to be at least 15 cm), and how much snow a given crown stops.
 - Each spot's exact snow and wind within those bounds, and so how far a drift or a calm reaches.
 - How the weather varies, how the mountain is first made, when trees spread and make soil, and the shapes that they take.
+- That a stump catches no snow, calms no wind and makes no soil or seedlings.
+- That the cursor and the years wait while the question of felling is open.
+- That a win in the middle of a decade is dated to its first year. It's only proved to be dated within that decade.
 - What a bad ring blames. Tests work the year out again without each of the wind, the snow and the cold.
 - The map's advice. Tests compare each free spot's color, and its mark or its line of advice, with what a seed gets when it's really planted there.
 - The keys, the news and all that's drawn. Tests compare the map's cells and the rings' figures with the mountain, the chart's dates with its bars, the lines on a trunk's cut face with its caption, and the side view's rock, snow and soil with the cursor's spot. The side view's trees have only a few examples.
