@@ -19,14 +19,17 @@ test "reaching the summit is announced once, stops the years, and isn't the end"
   expect not app.notice.contains("summit")
 }
 
-type Stride = Int where 1 <= it <= 40
+// Each mountain is played twice for centuries, so only a few are tried. No key passes over ten
+// years.
+type Seed = Int where 0 <= it < 4
+type Stride = Int where 1 <= it <= 10
 
 test "a win is dated to the first year with a 2 m tree on the summit, however time passes" (
-  seed: u8,
+  seed: Seed,
   stride: Stride,
 ) {
   set_time_limit(120s)
-  planted = forester.play(Int(seed), 180, working_years: 10)
+  planted = forester.play(seed, 180, working_years: 10)
   var app = App.at(planted), by_years = copy planted, first: Int? = none
   while by_years.year < 2300 {
     app.pass_years(stride)
