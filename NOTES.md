@@ -1,7 +1,7 @@
 # Notes
 
 ## Open questions
-None. The owner wants a game to be saved, and has left that for a later ticket.
+None.
 
 ## Rules that must always hold
 1. Every tree, felled or not, has exactly one ring for each year that it has lived, even a year with no growth, and a ring never changes afterward.
@@ -10,6 +10,10 @@ None. The owner wants a game to be saved, and has left that for a later ticket.
 4. I get three seeds and two moves each year, and no more. Fellings and rocks share the moves. One that's refused or called off costs me nothing.
 5. No rock ever appears or vanishes, and nothing that I do destroys a living tree, except a felling that I confirm. That changes no other spot's tree, rock or soil.
 6. Careful play can raise the forest to the summit in a few centuries. Waiting that long doesn't come close.
+7. Leaving and coming back changes nothing. With the years stopped and no rock or question in hand, whatever I do next has the same result as if I had never left.
+8. However the program ends, even killed in the middle of a save, the file is a whole game that I really had. A kept game is never given up without my yes.
+9. Whatever file I open, every living tree has one ring for each year, and I have at most three seeds and two moves.
+10. Later versions still open a kept game, or a copy of it.
 
 ## Other rules
 - A year is a winter and then a summer. Play begins in 2000, with a forest at the foot that has really been grown since 1910.
@@ -34,3 +38,12 @@ None. The owner wants a game to be saved, and has left that for a later ticket.
 - After years pass, the news is the first of these that happened: a win, soil at a new height, a tree line that rose, fell or was lost, or else the last year's weather. A felling that lowers or loses the tree line says so too.
 - Trying to plant or to fell puts a lifted rock back. Years that you pass while one is lifted have it in its old place.
 - Running years wait while a rock is lifted, a question is asked or another screen is open, and stop when the soil reaches a new height or the summit is won.
+- A new game is kept from the moment that it opens. With no terminal, no file is made.
+- A move of the cursor or a change of season is saved like any other change.
+- Until a save that's under way has ended, the question at `q` says that it's saving, and not that the forest is saved.
+- Only `q` prints where the game was saved. Ctrl-C and signals give the reason on standard error if the last save failed, and keep their exit codes.
+- If the file is removed during play, the next save makes it again. If something else is put in its place, that's left alone, and the forest isn't saved until it's moved away.
+- A game whose file couldn't be made yet doesn't keep a second copy from starting. Whichever saves first has the file.
+- Ctrl-C or a signal at the question of `--new` counts as no, with its own exit code. With no kept game, `--new` asks nothing.
+- An empty `XDG_STATE_HOME` counts as not set. With no home either, and no `--game`, the program says so and exits 1.
+- If the file is a link, the game is kept where it leads. A link in the `treeline` folder can't lead out of it.
