@@ -19,9 +19,13 @@ const keys: List<(Text, Text)> = [
   ("?, q", "show this page, or quit"),
 ]
 
-pub fn show() {
+pub fn show(seed: Int) {
   ui.column(width: :fixed(80), gap: 1, padding: (2, 0), () => {
-    ui.label("Raising the Tree Line", style: Style { color: :green, bold: true })
+    ui.styled_text([
+      Run { text: "Raising the Tree Line", style: Style { color: :green, bold: true } },
+      Run { text: "   This mountain is seed {seed}.", style: Style { dim: true } },
+    ])
+
     for paragraph in story { ui.text(paragraph) }
     ui.column(() => {
       for (key, action) in keys {

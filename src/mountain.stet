@@ -42,8 +42,10 @@ const ripening_days = 112
 pub type Cover = open | rock | tree(Tree)
 pub data Plot { hollow: Hollow, has_soil: Bool, cover: Cover = :open }
 
-// `year` is the year that's about to begin, and `last_weather` is the one before's.
+// `seed` is the one that it was made from. `year` is the year that's about to begin, and
+// `last_weather` is the one before's.
 pub type Mountain {
+  pub readonly seed: Int,
   pub readonly year: Size,
   pub readonly plots: List<Plot>,
   pub readonly last_weather: Weather = weather.usual,
@@ -76,7 +78,13 @@ spec fn Plot.has_rings_until(self, year: Int) -> Bool {
 
 pub fn Mountain.new(seed: Int) -> Mountain {
   var rng = random.new(seed)
-  var mountain = Mountain { year: first_year - years_of_old_forest, plots: ground(edit rng), rng }
+  var mountain = Mountain {
+    seed,
+    year: first_year - years_of_old_forest,
+    plots: ground(edit rng),
+    rng,
+  }
+
   for year in 0..years_of_old_forest {
     if year < 5 * lanes { mountain.sow_old_forest(year % lanes) }
     mountain.pass_year()

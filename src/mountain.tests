@@ -43,7 +43,7 @@ test "a dead tree gets no more rings, and rots away" {
 fn with_one_seedling(spot: Spot, seed: Int = 1) -> Mountain {
   var plots = List.filled(spot_count, Plot { hollow: 10, has_soil: false })
   plots[spot.index()] = Plot { hollow: 300, has_soil: true }
-  var mountain = Mountain { year: 2000, plots, rng: random.new(seed) }
+  var mountain = Mountain { seed, year: 2000, plots, rng: random.new(seed) }
   mountain.sow(spot)
   mountain
 }
@@ -205,7 +205,7 @@ test "each wild seedling has a parent, either tall in a long summer, or low and 
 fn workplace() -> Mountain {
   var plots = List.filled_by(spot_count, i => Plot { hollow: 10, has_soil: Spot.at(i).step < 10 })
   plots[at(5).index()].cover = :rock
-  var mountain = Mountain { year: 2000, plots, rng: random.new(1) }
+  var mountain = Mountain { seed: 1, year: 2000, plots, rng: random.new(1) }
   mountain.sow(at(6))
   mountain
 }

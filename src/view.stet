@@ -31,7 +31,7 @@ pub fn show(edit app: App) {
 fn show_screen(edit app: App) {
   match app.screen {
     :help => {
-      help.show()
+      help.show(app.mountain.seed)
       handle_help_keys(edit app)
     }
     :slope => {

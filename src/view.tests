@@ -526,6 +526,13 @@ test "the game opens on its help, which fits the smallest screen" {
   expect game.press("?") == opening
 }
 
+test "the help gives the mountain's seed, however long it is" {
+  seed = each(0, 1101, Int.min_value())
+  var game = Game.new((80, least_rows), seed)
+  help = game.press("d?")
+  expect help.contains("is seed {seed}.") and help.contains("Press Enter")
+}
+
 test "the line of keys fits the smallest screen, even while the years run" {
   var game = Game.new((80, least_rows))
   expect game.press("r").lines()[least_rows - 1]
