@@ -1,6 +1,7 @@
 // A game in progress, and what the player can do in it. This knows nothing about the screen.
 import ./mountain { Mountain, Plot }
 import ./prospects
+import ./snapshot { Snapshot }
 import ./spots { Spot, Step, lanes, steps }
 import ./units { altitude }
 import ./weather { Weather }
@@ -42,6 +43,17 @@ pub type App {
 pub fn App.new(seed: Int) -> App { App.at(Mountain.new(seed)) }
 
 pub fn App.at(take mountain: Mountain) -> App { App { cursor: first_seed_bed(mountain), mountain } }
+
+// The years are stopped, and no rock or question is in hand.
+pub fn App.resume(take snapshot: Snapshot) -> App {
+  Snapshot { mountain, cursor, season, summit_year } = take snapshot
+  notice = "Welcome back to {mountain.year}."
+  App { screen: :slope, mountain, cursor, season, summit_year, notice }
+}
+
+pub fn App.snapshot(self) -> Snapshot {
+  Snapshot { mountain: @mountain, cursor: @cursor, season: @season, summit_year: @summit_year }
+}
 
 // Returns the highest spot where a seed would do well, or else the top of the soil.
 fn first_seed_bed(mountain: Mountain) -> Spot {

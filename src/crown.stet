@@ -2,6 +2,7 @@
 // left when each shoot has been through its own winters and summers.
 must only panic explicitly
 
+import bytes { Bytes }
 import ./seasons { Facing, Length, Site }
 
 const max_height = 3200
@@ -30,6 +31,8 @@ pub type Crown { pub readonly height: Length, pub readonly branches: List<Branch
   claim @height <= max_height and @branches.size == 2 * whorls
   // No branch hangs in the air above the trunk.
   claim every branch in @branches { branch.height <= @height or branch.length == 0 }
+
+pub Crown is Bytes
 
 pub fn Crown.sprout() -> Crown {
   claim result.height == sprout_height

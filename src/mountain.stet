@@ -3,6 +3,7 @@ must only panic explicitly
 
 part work
 
+import bytes { Bytes }
 import random { Rng }
 import ./crown { Crown }
 import ./drifts { Fence, Hollow, Obstacle }
@@ -69,6 +70,8 @@ pub type Mountain {
   claim every method except [pass_year] {
     @seeds_left <= old @seeds_left and @moves_left <= old @moves_left
   }
+
+pub Mountain is Bytes
 
 spec fn rocks_in(plots: [Plot]) -> Int { plots.count(plot => plot.cover is :rock) }
 

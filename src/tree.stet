@@ -1,6 +1,7 @@
 // The life of a tree: a crown, and a ring for every year.
 must only panic explicitly
 
+import bytes { Bytes }
 import ./crown { Crown }
 import ./seasons { Days, Length, Site }
 import ./weather
@@ -57,6 +58,8 @@ pub type Tree {
   claim every method {
     (old @rings).is_prefix_of(@rings) and @first_year == old @first_year
   }
+
+pub Tree is Bytes
 
 pub fn Tree.sprout(year: Size, lifespan: Size) -> Tree {
   Tree { first_year: year, lifespan, crown: Crown.sprout() }

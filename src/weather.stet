@@ -1,6 +1,7 @@
 // Each year's weather, which is the same over the whole mountain.
 must only panic explicitly
 
+import bytes { Bytes }
 import random { Rng }
 import ./seasons { Days }
 import ./spots { Step }
@@ -22,6 +23,8 @@ pub fn Weather.summer_at(self, step: Step) -> Days { @summer - step / 3 }
 // `warmth` carries over from year to year, so warm and cold summers come in runs, which show as
 // bands in a trunk.
 pub type Climate { warmth: Warmth = 0 }
+
+pub Climate is Bytes
 
 pub fn Climate.new() -> Climate { Climate {} }
 

@@ -1,0 +1,100 @@
+import random
+import ./app { App }
+import ./forester
+
+fn new_game() -> Snapshot { App.new(1).snapshot() }
+
+test "a game reads back as it was written, and has the same weather afterward" {
+  var app = App.at(forester.play(1, each(0, 300), working_years: 10))
+  app.pass_years(1)
+  app.turn_season()
+  app.plant()
+  var back = App.resume(decode(app.snapshot().encode()))
+  expect back.mountain.plots == app.mountain.plots
+  expect back.snapshot().encode() == app.snapshot().encode()
+
+  app.pass_years(30)
+  back.pass_years(30)
+  expect back.mountain.plots == app.mountain.plots
+  expect back.snapshot().encode() == app.snapshot().encode()
+}
+
+test "what isn't a saved game is refused" {
+  expect decode(each("", "shopping list", "Raising")) fails :not_a_game
+}
+
+test "a game that's cut short or added to is refused" {
+  whole = new_game().encode()
+  expect decode(whole[..each(heading.size, heading.size + 3, 999, whole.size - 1)]) fails :damaged
+  expect decode(concat([whole, "\n"])) fails :damaged
+}
+
+test "a change to any one byte is refused" {
+  var contents = new_game().encode()
+  for at in 0..contents.size {
+    bit = u8(1) << (at % 8)
+    contents[at] ^= bit
+    expect decode(contents) fails _
+    contents[at] ^= bit
+  }
+}
+
+// These have a mountain's fields and none of its rules, so they can make a file that no game would.
+data LooseMountain {
+  seed: Int,
+  year: Int,
+  plots: List<mountain.Plot>,
+  seeds_left: Int,
+  moves_left: Int,
+  rng: random.Rng,
+}
+
+data LooseSnapshot is Bytes { mountain: LooseMountain, cursor: Spot, season: Season }
+
+// Returns a new game with this change, and a checksum to match.
+fn forged(change: fn(edit LooseMountain)) -> List<u8> {
+  game = new_game()
+  var loose = LooseMountain {
+    seed: 1,
+    year: 2000,
+    plots: game.mountain.plots,
+    seeds_left: 3,
+    moves_left: 2,
+    rng: random.new(1),
+  }
+
+  change(edit loose)
+  sealed(bytes.encode(LooseSnapshot { mountain: loose, cursor: game.cursor, season: :winter }))
+}
+
+test "a good checksum doesn't get a file extra seeds or moves, or the wrong count of rings" {
+  expect decode(forged((edit loose) => { loose.seeds_left = 2 })).mountain.seeds_left == 2
+  expect decode(forged((edit loose) => { loose.seeds_left = each(-1, 4) })) fails :unknown
+  expect decode(forged((edit loose) => { loose.moves_left = each(-1, 3) })) fails :unknown
+  expect decode(forged((edit loose) => { loose.year = each(1999, 2001) })) fails :unknown
+  expect decode(forged((edit loose) => { _ = loose.plots.pop() })) fails :unknown
+}
+
+test "a mountain with no soil is refused" {
+  bare = forged((edit loose) => {
+    for edit plot in loose.plots { plot.has_soil = false }
+  })
+
+  expect decode(bare) fails :damaged
+}
+
+test "whatever opens keeps the rules, and can be played" (changes: List<(u16, u8)>) {
+  var body = bytes.encode(new_game())
+  for (at, byte) in changes.first_items(3) { body[at % body.size] = byte }
+  var app = App.resume(decode(sealed(body)) catch _ { return })
+  for _ in 0..2 {
+    expect app.mountain.seeds_left <= 3 and app.mountain.moves_left <= 2
+    for plot in app.mountain.plots {
+      if plot.cover is :tree(tree) and tree.is_alive() {
+        expect tree.rings.size == app.mountain.year - tree.first_year
+      }
+    }
+
+    app.pass_years(1)
+  }
+}
