@@ -19,9 +19,16 @@ pub fn Trouble.reason(self) -> Text {
 
 // `own` is all that a save may replace: what this copy opened or last saved, and any later save
 // that it can't be sure has failed.
-pub type GameFile { pub readonly path: Path, held: io.File? = none, own: List<List<u8>> = [] }
+pub type GameFile {
+  pub readonly path: Path,
+  folder_to_make: Path?,
+  held: io.File? = none,
+  own: List<List<u8>> = [],
+}
 
-pub fn GameFile.new(take path: Path) -> GameFile { GameFile { path } }
+pub fn GameFile.new(take path: Path, take folder_to_make: Path? = none) -> GameFile {
+  GameFile { path, folder_to_make }
+}
 
 // Takes the file for this copy, and returns its game, or none if there's no such file.
 pub fn GameFile.open(edit self) -> Snapshot? fails Trouble {
@@ -36,6 +43,7 @@ pub fn GameFile.save(edit self, contents: [u8]) fails Trouble {
   {
     found = @read()
     if found is some(other) and not @own.has(other) { fail Trouble.replaced }
+    if found is none and @folder_to_make is some(folder) { io.make_private_folders(folder) }
 
     // A link stays, and the file that it leads to is replaced.
     target = if Disk.save_target(@path) is :other(name) { system.any_path(name) } else { @path }

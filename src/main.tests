@@ -1,9 +1,17 @@
 // These tests run the real main on a fake terminal. Time is simulated, so waiting takes no time.
+import sim
 import sockets { FakeSignals }
-import system { FakeEnv, FakeLog, FakeStdin, FakeStdout }
+import system { FakeDisk, FakeEnv, FakeLog, FakeStdin, FakeStdout }
 import unix { FakeTerminal }
 
-with Env = FakeEnv.new(),
+fn env_with_home() -> FakeEnv {
+  var env = FakeEnv.new()
+  env.vars["HOME"] = "/home/me"
+  env
+}
+
+with Env = env_with_home(),
+  Fs, Disk, FileInfo, FileControl = FakeDisk.new(),
   Log = FakeLog.new(),
   Signals = FakeSignals.new(),
   Stdin = FakeStdin { input: [], stays_open: true },
@@ -19,8 +27,9 @@ test "q quits, and the terminal is put back" {
   expect Stdout.out.contains("Tree line")
 }
 
-// Returns all that's drawn in a short game with these arguments.
+// Returns all that's drawn in a short new game with these arguments.
 fn drawn_with(take arguments: List<Text>) -> List<u8> {
+  io.remove_tree("/home/me/.local/state/treeline")
   Env.arguments = arguments
   Stdout.out.clear()
   Stdin.after(1s, " ")
@@ -31,6 +40,7 @@ fn drawn_with(take arguments: List<Text>) -> List<u8> {
 
 test "--seed chooses the mountain" {
   run_as_written()
+  sim.set_max_delay(0ms)  // The snow blows by the clock, so the disk mustn't take any time.
   first = drawn_with(["--seed", "7"])
   expect drawn_with(["--seed", "7"]) == first
   expect drawn_with(["--seed", "8"]) != first
@@ -57,4 +67,10 @@ test "the terminal is put back after SIGTERM" {
 test "it says so if there's no terminal" {
   Terminal.attached = false
   expect main() == 1 and Log.lines.any(line => line.contains("can't use the terminal"))
+  expect Fs.files.is_empty()
+}
+
+test "with no home, it asks for a file" {
+  Env.vars["HOME"] = ""
+  expect main() == 1 and Log.lines.any(line => line.contains("--game")) and Stdout.out.is_empty()
 }

@@ -24,7 +24,7 @@ fn main() {
     input_permit: exec.any_input(),
   }
 
-  :started(child) = exec.start("{program} --seed 1", options) else panic("it didn't start")
+  :started(child) = exec.start("{program} --seed 1 --game a", options) else panic("it didn't start")
   terminal = Exec.stream(child, :input) else panic("it has no terminal")
   var screen = tui.Pane.new(80, 24, 0)
   wait_for(terminal, edit screen, "Raising the Tree Line")

@@ -1,0 +1,229 @@
+// Whole sittings, in which copies of the real main share a simulated machine.
+import unix
+import extra/tui
+import server/scenarios { HostProcess, becomes_true, read_file_bytes, start_command, write_file }
+import ./app { App }
+import ./main
+import ./snapshot { Snapshot }
+
+fn on_machine(settings: [Str] = [], scene: fn()) {
+  scenarios.run(main.main, autostart: false, settings: settings, scene: scene)
+}
+
+// One run of the program, on a terminal of its own.
+data Sitting { process: HostProcess }
+
+fn Sitting.screen(self) -> Text {
+  var pane = tui.Pane.new(80, 24, 0)
+  _ = pane.push(@process.terminal_output().bytes)
+  pane.frame(0).text()
+}
+
+// Types the keys, and waits for the screen to show the text.
+fn Sitting.press(self, keys: Str, expected: Str) {
+  @process.type_text(keys)
+  expect becomes_true(1s, () => @screen().contains(expected))
+}
+
+// Returns the line that it prints.
+fn Sitting.quit(self) -> Text {
+  @process.type_text("qy")
+  expect @process.wait_for_exit(1s) == 0 and @process.stderr() == ""
+  @screen().trim()
+}
+
+fn start(arguments: Str, expected: Str) -> Sitting {
+  game = Sitting { process: start_command(arguments, has_terminal: true) }
+  game.press("", expected)
+  game
+}
+
+// Starts a new game, and leaves its opening page.
+fn begin(arguments: Str) -> Sitting {
+  game = start(arguments, "Raising the Tree Line")
+  game.press("\r", "Year 2000")
+  game
+}
+
+fn resume(arguments: Str, year: Int) -> Sitting { start(arguments, "Welcome back to {year}.") }
+
+// Returns the keys that walk to this row of the map, counted from 1, and this altitude.
+fn walk(row: Int, altitude: Int) -> Text {
+  "HHHHHHHHkkkkkk" + "j".repeat(row - 1) + "l".repeat((altitude - 3000) / 10)
+}
+
+fn contents(path: Str) -> List<u8> { read_file_bytes(path) else panic("there's no such file") }
+fn kept(path: Str) -> Snapshot { snapshot.decode(contents(path)) }
+
+fn keep_seed_1(path: Str, year: Int) {
+  var app = App.new(1)
+  app.pass_years(year - 2000)
+  write_file(path, app.snapshot().encode())
+}
+
+fn expect_refusal(arguments: Str, reason: Str) {
+  before = read_file_bytes("a")
+  refused = start_command("--game a {arguments}".trim(), has_terminal: true)
+  expect refused.wait_for_exit(1s) == 1 and refused.stdout() == ""
+  expect refused.stderr() == "treeline: a: {reason}\n" and read_file_bytes("a") == before
+}
+
+test "a game in four sittings is the same as in one" with scenarios {
+  set_time_limit(120s)
+  on_machine(scene: () => {
+    work = walk(1, 3000) + "pllxys"
+    first = begin("--seed 1 --game a")
+    first.press(work, "You fell the tree.")
+    picture = first.screen().lines().first_items(21).join("\n")
+    expect first.quit() == "Saved the year 2000 in a."
+
+    for year in [2000, 2010, 2020] {
+      game = resume("--game a", year)
+      if year == 2000 {
+        game.press("", "3,020 m: Stump, 69 rings")
+        expect game.screen().contains("Seeds ●●○   Moves ●○") and game.screen().starts_with(picture)
+      }
+
+      game.press("d", "Year {year + 10}")
+      expect game.quit() == "Saved the year {year + 10} in a."
+    }
+
+    whole = begin("--seed 1 --game b")
+    whole.press(work + "ddd", "Year 2030")
+    _ = whole.quit()
+    expect contents("a") == contents("b") and kept("a").season == :summer
+
+    last = resume("--game a", 2030)
+    last.press(walk(1, 3000), "Sapling, 1.10 m, 30 rings")
+    last.press("\r", "2029, ring 30: 0.71 mm, a fair year.")
+  })
+}
+
+test "a lifted rock and an unanswered question cost nothing" with scenarios {
+  set_time_limit(120s)
+  on_machine(scene: () => {
+    first = begin("--seed 1 --game a")
+    first.press(walk(2, 3120) + "ml", "3,130 m: Rock")
+    first.process.type_text("\x03")
+    expect first.process.wait_for_exit(1s) == 130
+
+    second = resume("--game a", 2000)
+    expect second.screen().contains("3,130 m: ") and not second.screen().contains("3,130 m: Rock")
+    second.press("m", "There's no rock here.")
+    second.press("h", "3,120 m: Rock")
+    second.press(walk(1, 3020) + "x", "Fell this tree?")
+    (signal, code) = each((unix.SignalKind.hup, 129), (unix.SignalKind.term, 143))
+    second.process.signal(signal)
+    expect second.process.wait_for_exit(1s) == code
+
+    third = resume("--game a", 2000)
+    expect third.screen().contains("3,020 m: Tall tree") and third.screen().contains("Moves ●●")
+    expect kept("a").mountain.plots == App.new(1).mountain.plots
+  })
+}
+
+test "the years are stopped on coming back" with scenarios {
+  on_machine(scene: () => {
+    first = begin("--seed 1 --game a")
+    first.press("sr", "Year 2001")
+    _ = first.quit()
+    year = kept("a").mountain.year
+    second = resume("--game a", year)
+    expect scenarios.consistently(2s, () => second.screen().contains("Year {year}"))
+  })
+}
+
+test "with no --game, each seed has its own file in the state folder" with scenarios {
+  set_time_limit(120s)
+  (setting, folder) = each(
+    ("XDG_STATE_HOME=/state", "/state/treeline"),
+    ("XDG_STATE_HOME=", "/home/me/.local/state/treeline"),
+  )
+
+  on_machine([setting, "HOME=/home/me"], () => {
+    random = start("", "Raising the Tree Line")
+    seed = kept("{folder}/game").mountain.seed
+    expect random.screen().contains("seed {seed}.")
+    first_year = contents("{folder}/game")
+    random.press("\r ", "Year 2001")
+    expect random.quit() == "Saved the year 2001 in {folder}/game."
+
+    chosen = begin("--seed 1")
+    chosen.press("d", "Year 2010")
+    expect chosen.quit() == "Saved the year 2010 in {folder}/seed-1."
+
+    resume("", 2001).press("?", "seed {seed}.")
+    _ = resume("--seed 1", 2010)
+    _ = begin("--seed {seed} --game b")
+    expect contents("b") == first_year
+  })
+}
+
+test "another seed is refused, and the same one continues" with scenarios {
+  on_machine(scene: () => {
+    keep_seed_1("a", 2030)
+    expect_refusal("--seed 2", "the kept game has seed 1")
+    _ = resume("--game a --seed 1", 2030)
+  })
+}
+
+test "a file that isn't a whole game is refused, before its seed is looked at" with scenarios {
+  on_machine(scene: () => {
+    keep_seed_1("a", 2030)
+    whole = contents("a")
+    var changed = copy whole
+    changed[whole.size / 2] ^= 1
+    for (file, reason) in [
+      (List<u8>(), "it isn't a saved game"),
+      (copy "shopping list".bytes, "it isn't a saved game"),
+      (copy whole[..whole.size - 1], "the saved game is damaged"),
+      (changed, "the saved game is damaged"),
+    ] {
+      write_file("a", file)
+      for arguments in ["", "--seed 2"] { expect_refusal(arguments, reason) }
+    }
+  })
+}
+
+test "a file that can't be read is refused" with scenarios {
+  on_machine(scene: () => {
+    keep_seed_1("a", 2030)
+    scenarios.main_host().edit_disk((edit disk) => { disk.denied = ["a"] })
+    expect_refusal("", "access is denied")
+  })
+}
+
+const in_use = "another running copy is playing that game"
+
+test "a game that's being played is refused, until that copy is killed" with scenarios {
+  on_machine(scene: () => {
+    first = begin("--seed 1 --game a")
+    for arguments in ["", "--seed 2"] { expect_refusal(arguments, in_use) }
+    _ = begin("--game b")
+    first.process.signal(:kill)
+    _ = first.process.wait_for_exit(1s)
+    _ = resume("--game a", 2000)
+  })
+}
+
+test "of copies that start together, just one plays" with scenarios {
+  set_time_limit(120s)
+  on_machine(scene: () => {
+    if each(true, false) { keep_seed_1("a", 2000) }
+    copies = List.filled_by(3, _ => start_command("--game a", has_terminal: true))
+    codes = copies.map(process => process.wait_for_exit(1s))
+    expect codes.count(code => code is none) == 1 and codes.count(code => code == 1) == 2
+  })
+}
+
+test "quitting unsaved gives the reason, and Ctrl-C keeps its exit code" with scenarios {
+  on_machine(scene: () => {
+    game = begin("--seed 1 --game lost/a")
+    (keys, code) = each((" qy", 1), (" \x03", 130))
+    game.process.type_text(keys)
+    expect game.process.wait_for_exit(1s) == code
+      and not game.process.stdout().contains("Saved the year")
+    expect game.process.stderr()
+      == "treeline: the forest isn't saved in lost/a: no such file or folder\n"
+  })
+}
