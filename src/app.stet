@@ -55,6 +55,20 @@ pub fn App.snapshot(self) -> Snapshot {
   Snapshot { mountain: @mountain, cursor: @cursor, season: @season, summit_year: @summit_year }
 }
 
+// This changes whenever the snapshot does, and is much cheaper to make and to compare. The mountain
+// can't change without a year passing, or a seed or a move being spent.
+pub data Revision { year: Size, work_left: Size, cursor: Spot, season: Season, summit_year: Int? }
+
+pub fn App.revision(self) -> Revision {
+  Revision {
+    year: @mountain.year,
+    work_left: @mountain.seeds_left + @mountain.moves_left,
+    cursor: @cursor,
+    season: @season,
+    summit_year: @summit_year,
+  }
+}
+
 // Returns the highest spot where a seed would do well, or else the top of the soil.
 fn first_seed_bed(mountain: Mountain) -> Spot {
   outlooks = prospects.outlooks(mountain)

@@ -13,6 +13,7 @@ pub fn Trouble.reason(self) -> Text {
     :in_use => "another running copy is playing that game"
     :replaced => "another file has taken its place"
     :flawed(flaw) => flaw.reason
+    :disk(:not_file) => "it isn't an ordinary file"  // The usual words don't fit on the screen.
     :disk(reason) => "{reason}"
   }
 }

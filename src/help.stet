@@ -19,21 +19,26 @@ const keys: List<(Text, Text)> = [
   ("?, q", "show this page, or quit"),
 ]
 
-pub fn show(seed: Int) {
-  ui.column(width: :fixed(80), gap: 1, padding: (2, 0), () => {
-    ui.styled_text([
-      Run { text: "Raising the Tree Line", style: Style { color: :green, bold: true } },
-      Run { text: "   This mountain is seed {seed}.", style: Style { dim: true } },
-    ])
+// The page fills the smallest screen, so it gives up a gap for a warning that the game isn't saved.
+pub fn show(seed: Int, has_warning: Bool) {
+  ui.column(width: :fixed(80), gap: if has_warning { 0 } else { 1 }, padding: (2, 0), () => {
+    ui.column(gap: 1, () => explain(seed))
+    saving = if has_warning { "" } else { " The game is saved as you play." }
+    ui.label("Press Enter to go to the mountain.{saving}", style: Style { color: :yellow })
+  })
+}
 
-    for paragraph in story { ui.text(paragraph) }
-    ui.column(() => {
-      for (key, action) in keys {
-        padded = key + " ".repeat(15 - key.char_count())
-        ui.styled_text([Run { text: padded, style: Style { bold: true } }, Run { text: action }])
-      }
-    })
+fn explain(seed: Int) {
+  ui.styled_text([
+    Run { text: "Raising the Tree Line", style: Style { color: :green, bold: true } },
+    Run { text: "   This mountain is seed {seed}.", style: Style { dim: true } },
+  ])
 
-    ui.label("Press Enter to go to the mountain.", style: Style { color: :yellow })
+  for paragraph in story { ui.text(paragraph) }
+  ui.column(() => {
+    for (key, action) in keys {
+      padded = key + " ".repeat(15 - key.char_count())
+      ui.styled_text([Run { text: padded, style: Style { bold: true } }, Run { text: action }])
+    }
   })
 }

@@ -6,9 +6,11 @@ import io
 import screen_io { ScreenIo }
 import settings
 import system
+import tasks
 import terminal
 import extra/term_ui as ui
 import ./app { App }
+import ./autosave { Autosave }
 import ./game_file { GameFile, Trouble }
 import ./view
 
@@ -32,16 +34,28 @@ fn file_for(options: Options) -> GameFile {
   GameFile.new("{folder}/{name}", folder_to_make: folder)
 }
 
+fn play(edit app: App, edit file: GameFile) -> ui.Ending {
+  options = ui.Options { redraw_on: autosave.status_changed }
+  with Autosave = autosave.Inbox.new() {
+    tasks.cancel_when_with(
+      edit file,
+      () => ui.run(edit app, options, (edit draft, edit provider) => with ui.View = edit provider {
+        // The view runs again after any change that it makes, so each is offered before it's shown.
+        Autosave.offer(draft)
+        view.show(edit draft, Autosave.status())
+      }),
+      autosave.run,
+    )
+  }
+}
+
 // Takes over the terminal, runs the view until it ends, and then puts the terminal back. The last
 // save comes before that, while a second signal can't cut it short.
 fn run_on_screen(edit app: App, edit file: GameFile) -> u8 {
   var unsaved: Trouble? = none
   (ending, received) = terminal.full_screen(time_to_stop, screen => with ScreenIo = screen.io() {
-    ending = ui.run(edit app, (edit draft, edit provider) => with ui.View = edit provider {
-      view.show(edit draft)
-    })
-
-    as_cleanup(() => file.save(app.snapshot().encode())) catch trouble { unsaved = trouble }
+    ending = play(edit app, edit file)
+    unsaved = autosave.save(edit file, app.snapshot().encode())
     ending
   })
 

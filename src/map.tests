@@ -8,7 +8,8 @@ fn backgrounds(mountain: Mountain) -> List<Color> {
   var game = App.at(mountain), session = ui.Session.new((80, 24))
   game.return_to_slope()
   game.move_cursor(steps, 0)
-  frame = session.render((edit provider) => with ui.View = edit provider { view.show(edit game) })
+  frame =
+    session.render((edit provider) => with ui.View = edit provider { view.show(edit game, :saved) })
   rows = frame.runs().last_items(spots.lanes + 3).map(runs => {
     runs.flat_map(run => List.filled(run.text.char_count(), run.style.background))
   })

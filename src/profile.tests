@@ -17,7 +17,8 @@ fn column_at(mountain: Mountain, cursor: Spot, uphill: Int = 0) -> Column {
   var game = App.at(mountain), session = ui.Session.new((80, screen_rows))
   game.return_to_slope()
   game.move_cursor(cursor.step - game.cursor.step, cursor.lane - game.cursor.lane)
-  frame = session.render((edit provider) => with ui.View = edit provider { view.show(edit game) })
+  frame =
+    session.render((edit provider) => with ui.View = edit provider { view.show(edit game, :saved) })
   marker = frame.text().lines().filter_map(line => line.char_list().find('▲'))[0]
 
   camera = Camera.new(Picture.new(80, picture_rows, bedrock), cursor.step)

@@ -19,6 +19,10 @@ fn Sitting.screen(self) -> Text {
   pane.frame(0).text()
 }
 
+fn Sitting.year(self) -> Int {
+  @screen()[5..9].to_int() else panic("the header has no year")
+}
+
 // Types the keys, and waits for the screen to show the text.
 fn Sitting.press(self, keys: Str, expected: Str) {
   @process.type_text(keys)
@@ -225,5 +229,116 @@ test "quitting unsaved gives the reason, and Ctrl-C keeps its exit code" with sc
       and not game.process.stdout().contains("Saved the year")
     expect game.process.stderr()
       == "treeline: the forest isn't saved in lost/a: no such file or folder\n"
+  })
+}
+
+test "play goes on while saves fail, and the warning goes when one works" with scenarios {
+  on_machine(scene: () => {
+    game = begin("--seed 1 --game lost/a")
+    warning = "The forest isn't saved: no such file or folder."
+    game.press(" ", "Year 2001")
+    expect game.screen().contains(warning)
+    game.press("q", "Leave the mountain?")
+    expect game.screen().count("The forest isn't saved") == 2
+    game.press("n", "Year 2001")
+    expect scenarios.consistently(3s, () => game.screen().contains(warning))
+
+    write_file("lost/other", "")
+    expect becomes_true(3s, () => not game.screen().contains("saved"))
+    expect kept("lost/a").mountain.year == 2001
+    expect game.quit() == "Saved the year 2001 in lost/a."
+  })
+}
+
+test "each kind of change is in the file within two seconds" with scenarios {
+  set_time_limit(120s)
+  on_machine(scene: () => {
+    game = begin("--seed 1 --game a")
+    for keys in [walk(1, 3000), "p", "ll", "xy", "Lllj", "mlm", "s", " ", "d"] {
+      before = contents("a")
+      game.process.type_text(keys)
+      scenarios.wait(2s)
+      expect contents("a") != before
+    }
+
+    // Nothing was left for the last save to add.
+    before = contents("a")
+    expect game.quit() == "Saved the year 2011 in a." and contents("a") == before
+  })
+}
+
+test "while the years run, the file keeps up and no other copy gets in" with scenarios {
+  set_time_limit(120s)
+  on_machine(scene: () => {
+    game = begin("--seed 1 --game a")
+    game.press("sr", "r stop")
+    while game.year() < 2012 {
+      expect game.screen().contains("r stop")
+      expect kept("a").mountain.year > game.year() - 8  // Two seconds are eight years.
+      expect start_command("--game a", has_terminal: true).wait_for_exit(100ms) == 1
+      scenarios.wait(130ms)
+    }
+  })
+}
+
+test "an old game that was killed has its win and its weather" with scenarios {
+  set_time_limit(120s)
+  on_machine(scene: () => {
+    first = begin("--seed 1101 --game a")
+    first.press("d".repeat(293), "Year 4930")
+    scenarios.wait(3s)
+    first.process.signal(:kill)
+    _ = first.process.wait_for_exit(1s)
+
+    second = resume("--game a", 4930)
+    expect second.screen().contains("Year 4930") and second.screen().contains("summit won in 4921")
+    second.press(" ", "4930 had heavy snow, steady winds and a long summer.")
+  })
+}
+
+test "the keys don't wait for a slow disk, and q doesn't call the forest saved too soon"
+    with scenarios {
+  on_machine(scene: () => {
+    game = begin("--seed 1 --game a")
+    scenarios.set_disk_fault(:slow(3s))
+    for year in 2001..2004 { game.press(" ", "Year {year}") }
+    game.press("q", "Saving the forest…")
+    expect becomes_true(30s, () => game.screen().contains("The forest is saved."))
+    expect kept("a").mountain.year == 2003
+  })
+}
+
+test "q makes sure that the file is still there" with scenarios {
+  on_machine(scene: () => {
+    game = begin("--seed 1 --game a")
+    scenarios.wait(2s)
+    scenarios.remove_file("a")
+    game.press("q", "The forest is saved.")
+    expect kept("a").mountain.year == 2000
+  })
+}
+
+test "whatever fails during play, the file is a game that was really had" with scenarios {
+  set_time_limit(120s)
+  on_machine(scene: () => {
+    var app = App.new(1), had = List<List<u8>>()
+    for _ in 0..3 {
+      had.push(app.snapshot().encode())
+      app.pass_years(1)
+    }
+
+    write_file("a", had[0])
+    simulate(() => {
+      game = start_command("--game a", has_terminal: true)
+      for keys in [" ", " qy"] {
+        scenarios.wait(100ms)
+        game.type_text(keys)
+      }
+
+      // If it says that it has saved, it has.
+      if game.wait_for_exit(1m) == 0 { had = [had[2]] }
+    })
+
+    expect had.has(contents("a"))
   })
 }

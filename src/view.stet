@@ -2,6 +2,8 @@
 import extra/term_ui as ui
 import extra/tui { Run, Style }
 import ./app { App }
+import ./autosave { Status }
+import ./game_file { Trouble }
 import ./help
 import ./map
 import ./mountain { Mountain, Plot, moves_per_year, seeds_per_year }
@@ -19,19 +21,23 @@ const stride = 8
 const wind_frame = 125ms
 const running_year = 250ms
 const accent = Style { color: :yellow, bold: true }
+const warning = Style { color: :red, bold: true }
 
 // This runs again after every key or timer, so the state only changes inside a handler.
-pub fn show(edit app: App) {
+pub fn show(edit app: App, status: Status) {
   ui.with_size((columns, rows) => {
-    if columns >= map.least_width and rows >= least_rows { return show_screen(edit app) }
+    if status is :failed(trouble) { ui.label(not_saved(trouble), style: warning) }
+    if columns >= map.least_width and rows >= least_rows { return show_screen(edit app, status) }
     ui.text("The mountain needs a terminal of {map.least_width} by {least_rows}. Ctrl-C quits.")
   })
 }
 
-fn show_screen(edit app: App) {
+fn not_saved(trouble: Trouble) -> Text { "The forest isn't saved: {trouble.reason()}." }
+
+fn show_screen(edit app: App, status: Status) {
   match app.screen {
     :help => {
-      help.show(app.mountain.seed)
+      help.show(app.mountain.seed, has_warning: status is :failed(_))
       handle_help_keys(edit app)
     }
     :slope => {
@@ -53,7 +59,7 @@ fn show_screen(edit app: App) {
     }
     :quitting => {
       show_slope(app)
-      quit_dialog(edit app)
+      quit_dialog(edit app, status)
     }
   }
 }
@@ -72,9 +78,14 @@ fn felling_dialog(edit app: App) {
   })
 }
 
-fn quit_dialog(edit app: App) {
+fn quit_dialog(edit app: App, status: Status) {
   ui.dialog("quit", "Leave the mountain?", () => {
-    ui.text("The forest isn't saved.")
+    match status {
+      :saving => ui.text("Saving the forest…")
+      :saved => ui.text("The forest is saved.")
+      :failed(trouble) => ui.text(not_saved(trouble))
+    }
+
     key_line([("y", "quit"), ("n", "stay")])
     if ui.is_pressed(:char('y')) { ui.quit() }
     if is_either_pressed(:escape, 'n') { app.return_to_slope() }

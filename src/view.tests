@@ -1,8 +1,9 @@
 // A Session runs the view with no terminal.
+import system
 import ./forester
 import ./spots { Spot }
 
-type Game { app: App, session: ui.Session }
+type Game { app: App, session: ui.Session, status: Status = :saved }
 
 // Starts a game, and leaves its opening page.
 fn Game.new(size: (Int, Int) = (80, 24), seed: Int = 1) -> Game {
@@ -14,7 +15,9 @@ fn Game.new(size: (Int, Int) = (80, 24), seed: Int = 1) -> Game {
 // Returns the text on the screen after these keys are typed.
 fn Game.press(edit self, keys: Str) -> Text {
   @session.send_keys(keys)
-  @session.render((edit provider) => with ui.View = edit provider { show(edit @app) }).text()
+  @session
+    .render((edit provider) => with ui.View = edit provider { show(edit @app, @status) })
+    .text()
 }
 
 // Walks to the highest spot whose plot passes the test.
@@ -530,7 +533,7 @@ test "the help gives the mountain's seed, however long it is" {
   seed = each(0, 1101, Int.min_value())
   var game = Game.new((80, least_rows), seed)
   help = game.press("d?")
-  expect help.contains("is seed {seed}.") and help.contains("Press Enter")
+  expect help.contains("is seed {seed}.") and help.contains("The game is saved as you play.")
 }
 
 test "the line of keys fits the smallest screen, even while the years run" {
@@ -539,12 +542,32 @@ test "the line of keys fits the smallest screen, even while the years run" {
     == "←↑↓→ go  p plant  m rock  x cut  space year  r stop  enter rings  ? help  q quit"
 }
 
-test "q asks before it throws the forest away" {
+test "q asks first, and says that the forest is saved only if it is" {
   var game = Game.new()
-  expect game.press("qq").contains("The forest isn't saved.")
+  game.status = :saving
+  expect game.press("qq").contains("Saving the forest…") and not game.press("").contains("saved")
+  game.status = :failed(:disk(:full))
+  expect game.press("").count("The forest isn't saved: ") == 2
+  game.status = :saved
+  expect game.press("").contains("The forest is saved.")
   expect not game.press("n").contains("saved") and not game.session.has_quit()
   _ = game.press("qy")
   expect game.session.has_quit()
+}
+
+test "every screen has room to say why the forest isn't saved" {
+  set_time_limit(120s)
+  var game = Game.new((80, least_rows))
+  game.jump_to(at(1, 3020))
+  (keys, last_words) = each(("", "q quit"), ("x", "q quit"), ("\r", "esc back"), ("?", "mountain."))
+  _ = game.press(keys)
+  for trouble in system.FsError.all.map(reason => Trouble.disk(reason)) + [:in_use, :replaced] {
+    game.status = :failed(trouble)
+    screen = game.press("")
+    expect screen.lines()[0].trim_end() == "The forest isn't saved: {trouble.reason()}."
+    expect screen.lines()[least_rows - 1].trim_end().ends_with(last_words)
+    expect not screen.contains("…")
+  }
 }
 
 test "a terminal that's too small says so, and the game waits for it to grow" {
