@@ -1,4 +1,4 @@
-// treeline [--seed N] [--game FILE]
+// treeline [--seed N] [--game FILE] [--new]
 //
 // A game in which you coax a forest up a windy mountain.
 import cli
@@ -18,6 +18,7 @@ import ./view
 data Options {
   seed: Int?,       // choose the mountain and its weather, which are otherwise random
   game: cli.File?,  // keep the game in FILE, and not in ~/.local/state/treeline
+  new: Bool,        // begin again, after asking whether to give up the kept game
 }
 
 Options is cli.Cli { seed as "--seed N", game as "--game FILE" }
@@ -49,59 +50,88 @@ fn play(edit app: App, edit file: GameFile) -> ui.Ending {
   }
 }
 
-// Takes over the terminal, runs the view until it ends, and then puts the terminal back. The last
-// save comes before that, while a second signal can't cut it short.
-fn run_on_screen(edit app: App, edit file: GameFile) -> u8 {
-  var unsaved: Trouble? = none
-  (ending, received) = terminal.full_screen(time_to_stop, screen => with ScreenIo = screen.io() {
-    ending = play(edit app, edit file)
-    unsaved = autosave.save(edit file, app.snapshot().encode())
-    ending
+// Asks whether to give up the forest that's kept in this year.
+fn ask_to_give_up(year: Size) -> (ui.Ending, Bool) {
+  var is_yes = false
+  options = ui.Options { leaves_type_ahead: true }
+  ending = ui.run(
+    edit is_yes,
+    options,
+    (edit answer, edit provider) => with ui.View = edit provider {
+      view.give_up_dialog(edit answer, year)
+    },
+  )
+
+  (ending, is_yes)
+}
+
+type Outcome = untouched | saved | unsaved(Trouble)
+
+// `replaced_year` is that of a kept game whose place this one would take.
+fn hold_sitting(edit app: App, edit file: GameFile, replaced_year: Size?) -> (ui.Ending, Outcome) {
+  if replaced_year is some(year) and ask_to_give_up(year) is (ending, false) {
+    return (ending, :untouched)
+  }
+
+  ending = play(edit app, edit file)
+  trouble = autosave.save(edit file, app.snapshot().encode()) else return (ending, :saved)
+  (ending, :unsaved(trouble))
+}
+
+// Takes over the terminal for a sitting, puts it back, and returns the exit code. The last save
+// comes before that, while a signal can't cut it short.
+fn run_on_screen(edit app: App, edit file: GameFile, replaced_year: Size?) -> u8 {
+  ((ending, outcome), received) = terminal.full_screen(time_to_stop, screen => {
+    with ScreenIo = screen.io() { hold_sitting(edit app, edit file, replaced_year) }
   })
 
   // If a signal stopped the program, it exits by that signal once main has returned.
   if received is some(signal) { Signals.exit_with_signal(signal) }
 
-  interrupted: u8 = 130  // as a shell reports Ctrl-C
-  if unsaved is some(trouble) {
-    code = if ending is :quit { 1 } else { interrupted }
-    return report(code, "the forest isn't saved in {file.path.display()}: {trouble.reason()}")
+  name = file.path.display()
+  if outcome is :unsaved(trouble) {
+    complain("the forest isn't saved in {name}: {trouble.reason()}")
   }
 
-  if ending is :interrupted { return interrupted }
-  Console.print("Saved the year {app.mountain.year} in {file.path.display()}.")
-  0
+  if ending is :interrupted { return 130 }  // as a shell reports Ctrl-C
+  if outcome is :saved {
+    Console.print("Saved the year {app.mountain.year} in {name}.")
+  }
+
+  if outcome is :unsaved(_) { 1 } else { 0 }
 }
 
-fn report(code: u8, message: Str) -> u8 {
-  io.report(code, "treeline: {system.unquoted_line(message)}")
-}
+fn complain(message: Str) { Log.line("treeline: {system.unquoted_line(message)}") }
 
-fn refuse(file: GameFile, reason: Str) -> u8 { report(1, "{file.path.display()}: {reason}") }
+fn refuse(file: GameFile, reason: Str) -> u8 {
+  complain("{file.path.display()}: {reason}")
+  1
+}
 
 fn main() -> u8 {
   options = cli.read<Options>("treeline") catch e { return cli.report(e) }
   var file = file_for(options) catch e { return io.report(1, "treeline: {e}") }
   kept = file.open() catch trouble { return refuse(file, trouble.reason()) }
-  if kept?.mountain.seed is some(seed) and options.seed is some(wanted) and wanted != seed {
-    return refuse(file, "the kept game has seed {seed}")
-  }
-
-  is_new = kept is none
+  has_file = kept is not none
+  replaced_year = if options.new { kept?.mountain.year } else { none }
   var app = match take kept {
-    some(snapshot) => App.resume(snapshot)
-    none => App.new(options.seed else Random.below(1_000_000))
+    some(snapshot) if not options.new => App.resume(snapshot)
+    else => App.new(options.seed else Random.below(1_000_000))
   }
 
-  // Only a file can be locked, so a new game makes its own before anything is drawn. If the disk
+  if options.seed is some(seed) and seed != app.mountain.seed {
+    return refuse(file, "the kept game has seed {app.mountain.seed}")
+  }
+
+  // Only a file can be locked, so a first game makes its own before anything is drawn. If the disk
   // won't have it, play goes on.
-  if is_new and Terminal.is_terminal(:output) {
+  if not has_file and Terminal.is_terminal(:output) {
     file.save(app.snapshot().encode()) catch trouble {
       if trouble is not :disk(_) { return refuse(file, trouble.reason()) }
     }
   }
 
-  run_on_screen(edit app, edit file) catch e {
+  run_on_screen(edit app, edit file, replaced_year) catch e {
     io.report(1, "treeline: can't use the terminal: {e}")
   }
 }

@@ -171,6 +171,39 @@ test "another seed is refused, and the same one continues" with scenarios {
   })
 }
 
+test "--new leaves the file untouched without a yes" with scenarios {
+  on_machine(scene: () => {
+    keep_seed_1("a", 2030)
+    before = contents("a")
+    asking = start("--game a --seed 2 --new", "Give up that forest?")
+    asking.press("\r dq", "2030")
+    scenarios.wait(3s)
+    expect_refusal("", in_use)
+
+    (keys, code) = each(("n", 0), ("ny", 0), ("\x1b", 0), ("\x03", 130), ("", 143))
+    if keys == "" { asking.process.signal(:term) } else { asking.process.type_text(keys) }
+    expect asking.process.wait_for_exit(1s) == code and contents("a") == before
+    expect not asking.process.stdout().contains("Saved") and asking.process.stderr() == ""
+  })
+}
+
+test "--new replaces the kept game after a yes" with scenarios {
+  on_machine(scene: () => {
+    keep_seed_1("a", 2030)
+    game = start("--game a --seed 2 --new", "Give up that forest?")
+    game.press("y\r", "Year 2000")
+    expect game.quit() == "Saved the year 2000 in a."
+    expect contents("a") == App.new(2).snapshot().encode()
+    resume("--game a", 2000).press("?", "seed 2.")
+  })
+}
+
+test "with no kept game, --new asks nothing" with scenarios {
+  on_machine(scene: () => {
+    expect begin("--game a --new").quit() == "Saved the year 2000 in a."
+  })
+}
+
 test "a file that isn't a whole game is refused, before its seed is looked at" with scenarios {
   on_machine(scene: () => {
     keep_seed_1("a", 2030)
@@ -184,7 +217,7 @@ test "a file that isn't a whole game is refused, before its seed is looked at" w
       (changed, "the saved game is damaged"),
     ] {
       write_file("a", file)
-      for arguments in ["", "--seed 2"] { expect_refusal(arguments, reason) }
+      for arguments in ["", "--new", "--seed 2"] { expect_refusal(arguments, reason) }
     }
   })
 }
@@ -202,7 +235,7 @@ const in_use = "another running copy is playing that game"
 test "a game that's being played is refused, until that copy is killed" with scenarios {
   on_machine(scene: () => {
     first = begin("--seed 1 --game a")
-    for arguments in ["", "--seed 2"] { expect_refusal(arguments, in_use) }
+    for arguments in ["", "--new", "--seed 2"] { expect_refusal(arguments, in_use) }
     _ = begin("--game b")
     first.process.signal(:kill)
     _ = first.process.wait_for_exit(1s)

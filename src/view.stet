@@ -92,6 +92,20 @@ fn quit_dialog(edit app: App, status: Status) {
   })
 }
 
+// This is the whole screen for `--new`, until it's answered.
+pub fn give_up_dialog(edit is_yes: Bool, year: Size) {
+  ui.dialog("give up", "Give up that forest?", () => {
+    ui.text("Your kept forest is in the year {year}. A new game replaces it for good.")
+    key_line([("y", "give it up"), ("n", "keep it")])
+    if ui.is_pressed(:char('y')) {
+      is_yes = true
+      ui.quit()
+    }
+
+    if is_either_pressed(:escape, 'n') { ui.quit() }
+  })
+}
+
 // A lifted rock is drawn under the cursor, with the drift that it would make there.
 fn show_slope(app: App) {
   if app.preview() is some(moved) {
