@@ -19,6 +19,20 @@ test "a game reads back as it was written, and has the same weather afterward" {
   expect back.snapshot().encode() == app.snapshot().encode()
 }
 
+// The first version that could save wrote this. Never write it again, or change it.
+const first_version: [u8] = embed "../test/games/first_version"
+
+test "a game that the first version kept still opens" {
+  var app = App.resume(decode(first_version))
+  expect app.mountain.seed == 1 and app.mountain.year == 2000 and app.season == :summer
+  expect app.mountain.seeds_left == 2 and app.mountain.moves_left == 1
+  expect app.plot().cover is :tree(stump) and stump.is_stump() and stump.age() == 69
+
+  app.pass_years(30)
+  app.move_cursor(-2, 0)
+  expect app.plot().cover is :tree(tree) and tree.age() == 30 and tree.rings[29].width == 71
+}
+
 test "what isn't a saved game is refused" {
   expect decode(each("", "shopping list", "Raising")) fails :not_a_game
 }
