@@ -37,8 +37,17 @@ pub type App {
   claim if @lifted is some(from) {
     @mountain.plot(from).cover is :rock and @mountain.moves_left > 0
   }
+  // No change to the mountain can hide from `revision`, even after several of them.
+  claim every method {
+    identical(@mountain, old @mountain) or has_moved_on(old @mountain, @mountain)
+  }
   // A win is never taken back.
   claim every method { old @summit_year is none or @summit_year == old @summit_year }
+
+spec fn has_moved_on(was: Mountain, now: Mountain) -> Bool {
+  now.year > was.year
+    or (now.year == was.year and now.seeds_left + now.moves_left < was.seeds_left + was.moves_left)
+}
 
 pub fn App.new(seed: Int) -> App { App.at(Mountain.new(seed)) }
 
@@ -46,6 +55,8 @@ pub fn App.at(take mountain: Mountain) -> App { App { cursor: first_seed_bed(mou
 
 // The years are stopped, and no rock or question is in hand.
 pub fn App.resume(take snapshot: Snapshot) -> App {
+  claim result.screen is :slope and not result.is_running and result.lifted is none
+
   Snapshot { mountain, cursor, season, summit_year } = take snapshot
   notice = "Welcome back to {mountain.year}."
   App { screen: :slope, mountain, cursor, season, summit_year, notice }
@@ -53,6 +64,13 @@ pub fn App.resume(take snapshot: Snapshot) -> App {
 
 pub fn App.snapshot(self) -> Snapshot {
   Snapshot { mountain: @mountain, cursor: @cursor, season: @season, summit_year: @summit_year }
+}
+
+pub proof fn resuming_restores_the_game(app: App) {
+  spec back = App.resume(app.snapshot())
+  claim identical(back.mountain, app.mountain)
+  claim back.cursor == app.cursor and back.season == app.season
+  claim back.summit_year == app.summit_year
 }
 
 // This changes whenever the snapshot does, and is much cheaper to make and to compare. The mountain

@@ -105,6 +105,9 @@ fn GameFile.replace(edit self, target: Path, contents: [u8], is_new: Bool) {
 }
 
 fn GameFile.publish(edit self, draft: io.File, contents: [u8]) {
+  // No other copy can take the new file, and a power cut can't leave only a part of it.
+  claim before Disk.publish(_, _, _) { io.File.lock returned _ and io.File.sync returned _ }
+
   lock(draft)
   draft.add(contents)
   draft.sync()

@@ -69,6 +69,9 @@ type Outcome = untouched | saved | unsaved(Trouble)
 
 // `replaced_year` is that of a kept game whose place this one would take.
 fn hold_sitting(edit app: App, edit file: GameFile, replaced_year: Size?) -> (ui.Ending, Outcome) {
+  // Nothing is saved over a kept game without a yes.
+  claim before GameFile.save(_, _) { replaced_year is none or ask_to_give_up returned (_, true) }
+
   if replaced_year is some(year) and ask_to_give_up(year) is (ending, false) {
     return (ending, :untouched)
   }

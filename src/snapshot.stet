@@ -43,3 +43,17 @@ fn unsealed(contents: [u8]) -> [u8] {
   if end < heading.size or contents.le32(end) != crc.crc32(0, contents[..end]) { fail Flaw.damaged }
   contents[heading.size..end]
 }
+
+fn opened(contents: [u8]) -> Snapshot? {
+  decode(contents) catch _ { none }
+}
+
+pub proof fn a_changed_byte_is_refused(contents: [u8], changed: [u8], at: Int, byte: u8) {
+  require 0 <= at < contents.size and byte != contents[at]
+  require changed == contents.with_item_at(at, byte)
+  claim opened(contents) is none or opened(changed) is none
+
+  if at < contents.size - checksum_size {
+    crc.crc32_shows_change(0, contents[..contents.size - checksum_size], at, byte)
+  }
+}

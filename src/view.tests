@@ -1,6 +1,7 @@
 // A Session runs the view with no terminal.
 import system
 import ./forester
+import ./snapshot
 import ./spots { Spot }
 
 type Game { app: App, session: ui.Session, status: Status = :saved }
@@ -649,6 +650,22 @@ test "only a yes takes a living tree, and a year never has more than two moves" 
     }
 
     expect moves <= 2 and now.moves_left == 2 - moves
+  }
+}
+
+test "leaving and coming back between any keys changes nothing" (seed: Int, work: List<Work>) {
+  set_time_limit(120s)
+  var stayed = Game.new(seed: seed), left = Game.new(seed: seed)
+  for keys in ["HHHkkk"] + work.first_items(20).map(step => step.keys) + ["d"] {
+    if left.app.screen is :slope and left.app.lifted is none {
+      left.app = App.resume(snapshot.decode(left.app.snapshot().encode()))
+    }
+
+    // A key that does nothing leaves the news as it was, and that isn't kept.
+    (expected, shown) = (stayed.press(keys), left.press(keys))
+    expect shown == expected or left.app.notice.starts_with("Welcome back")
+    expect left.app.mountain.plots == stayed.app.mountain.plots
+    expect left.app.snapshot().encode() == stayed.app.snapshot().encode()
   }
 }
 
