@@ -52,6 +52,14 @@ test "a link is the same game as the file that it leads to" {
   expect year_in("a") == 2001
 }
 
+test "a game that may only be read opens, and stays as it is" {
+  _ = playing("a", 2000)
+  file_details.chmod("a", 0o444)
+  var file = playing("a", 2000)
+  expect file.save(game_in(2001)) fails :disk(:denied)
+  expect io.read("a") == game_in(2000)
+}
+
 test "a folder isn't a game" {
   io.make_folders("folder")
   expect year_in("folder") fails :disk(:is_folder)
