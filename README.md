@@ -3,10 +3,12 @@
 A game for the terminal. Coax a forest up a windy mountain, using each generation of stunted trees to catch the snow that shelters the next, until a tree 2 m tall stands on the summit. With care, that takes a little over two centuries.
 
     stet build
-    tmp/main             # a random mountain
-    tmp/main --seed 7    # the same mountain every time
+    tmp/main             # a random mountain, or the forest that you left on it
+    tmp/main --seed 7    # mountain 7, which has a kept game of its own
+    tmp/main --game a    # the game that's kept in the file a
+    tmp/main --new       # begin again
 
-It needs a terminal of at least 80 by 22, and looks best in full color. Nothing is saved.
+It needs a terminal of at least 80 by 22, and looks best in full color.
 
 ## Playing
 The map shows the whole mountain from above, with the snow of a usual winter. The picture over it shows the cursor's lane from the side. The wind blows uphill, from the left.
@@ -27,6 +29,24 @@ The map shows the whole mountain from above, with the snow of a usual winter. Th
 - Seeds need soil. A tree makes some uphill of itself when it's 30 years old, and more when it's 70.
 - In the open, trees stay mats and flags. A ribbon of them across the slope calms the wind for those above, but its drift buries the nearest ground.
 - If a tree buries ground that you need, fell it. Its stump (`┴`) catches no snow and calms no wind, and keeps its rings until it rots.
+
+## Keeping your forest
+The game saves itself, and the same command brings you back to it.
+
+**Where.** Each game is one file, which `--game FILE` names. Otherwise it's in the folder `treeline` under `XDG_STATE_HOME`, or under `~/.local/state` if that isn't set, and missing folders there are made. It's called `game`, or `seed-N` with `--seed N`. With no such file, a new game begins. A copy of the file continues anywhere, and in later versions. The help gives the mountain's seed, even a random one.
+
+**Saving.** The game is saved within two seconds of any change, even while the years run, and when it ends by `q`, Ctrl-C, SIGTERM or a closed terminal. `q` says whether the forest is saved, and quitting prints the year and the file. A kill in the middle of a save leaves a whole game, and perhaps a hidden draft beside it, which the next save removes.
+
+If a save fails, play goes on and it keeps trying. The top line of the screen says why, until a save works. Quitting unsaved gives the reason on standard error and exits 1. Ctrl-C and signals keep their own exit codes.
+
+**Continuing.** Everything is as you left it, down to the cursor, the season and the weather to come. The years are stopped, a lifted rock is in its old place, and an unanswered question counts as no. Neither costs a move.
+
+**Beginning again.** If a game is kept, `--new` asks whether to give it up, and names its year. `y` replaces it. `n` or Esc exits 0, and leaves the file untouched.
+
+**Refusals.** Each of these prints one line with the file and the reason, exits 1 and leaves the file untouched. The first that applies is given.
+1. Another running copy is playing that game. One that was killed doesn't count, and different games can run at once.
+2. The file can't be read, isn't a saved game, or is damaged. `--new` doesn't override that, so move the file away or name another.
+3. `--seed` differs from the kept game's, without `--new`. The line gives the kept seed.
 
 ## What's proved
 **Rings**
@@ -49,6 +69,12 @@ The map shows the whole mountain from above, with the snow of a usual winter. Th
 - You get three seeds and two moves a year, and rocks and fellings share the moves. A seed is accepted whenever you have one and the spot is free soil. With a move left, a rock can go to any free spot, and any living tree can be felled. Each uses up exactly one seed or move and changes no other spot's tree, rock or soil, and a refusal changes nothing on the mountain. Nor does looking around, lifting a rock and putting it back, or calling off a felling.
 - Once the mountain is made, no rock appears or vanishes. Nothing that you do harms a living tree directly, though it can change its snow, except a yes to the question of felling. That takes the tree at the cursor, and leaves a stump, or open ground if it had no ring.
 
+**Saved games**
+- If a file opens, then with any one byte changed it's refused.
+- Whatever file opens, every living tree has one ring for each year, and you have at most three seeds and two moves. That's checked as each file is read, and play is proved to keep it so.
+- A game that's resumed from what's taken to be saved has the same mountain, weather to come, cursor, season and year of a win, with the years stopped and no rock or question in hand. Writing that as bytes and reading it back is only tested.
+- Once `--new` has found a kept game to ask about, the sitting saves nothing unless the answer is yes. Finding that game, and which keys mean yes, are only tested.
+
 **Crashes.** In the modules for the seasons, crowns, trees, drifts, weather and mountain, no index, division or sum can fail, and no length, wind or count of days can leave its range. That leaves out the count of years, and the check that the mountain has some soil.
 
 ## Where the proofs stop
@@ -63,6 +89,7 @@ These are only tested:
 - What a bad ring blames. Tests work the year out again without each of the wind, the snow and the cold.
 - The map's advice. Tests compare each free spot's color, and its mark or its line of advice, with what a seed gets when it's really planted there.
 - The keys, the news and all that's drawn. Tests compare the map's cells and the rings' figures with the mountain, the chart's dates with its bars, the lines on a trunk's cut face with its caption, and the side view's rock, snow and soil with the cursor's spot. The side view's trees have only a few examples.
+- When and where the game is saved, the warnings, the refusals, and that only one copy plays a game. Tests run several copies on a simulated machine, with kills, power cuts and a failing disk, and check that the file is a game that was really had. A script closes and kills the built program. A file from the first version is kept, for later ones to open.
 - The game's balance. Whole games on generated mountains test that careful play reaches the summit within three centuries, and that five centuries of waiting don't. Thousands of years of waiting sometimes do. One game tests that felling can rescue a summit that a ribbon has buried.
 
 In all other code, which includes moving between spots and drawing, the indexes and sums that the compiler can't prove are checked as the game runs.

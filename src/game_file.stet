@@ -46,7 +46,7 @@ pub fn GameFile.save(edit self, contents: [u8]) fails Trouble {
     if found is some(other) and not @own.has(other) { fail Trouble.replaced }
     if found is none and @folder_to_make is some(folder) { io.make_private_folders(folder) }
 
-    // A link stays, and the file that it leads to is replaced.
+    // A link stays, and the file that it leads to is replaced. The limits still apply to that.
     target = if Disk.save_target(@path) is :other(name) { system.any_path(name) } else { @path }
     if found != contents { @replace(target, contents, is_new: found is none) }
     io.sync_parent(target)
