@@ -7,13 +7,15 @@ None.
 1. Every tree, felled or not, has exactly one ring for each year that it has lived, even a year with no growth, and a ring never changes afterward.
 2. Winter never harms what's under the snow. Whatever sticks out is scoured, and sticking out farther never hurts less.
 3. A branch grows only for the days that it was uncovered. Deeper snow never gives it more, and a drift that lasts all summer gives it nothing.
-4. I get three seeds and two moves each year, and no more. Fellings and rocks share the moves. One that's refused or called off costs me nothing.
-5. No rock ever appears or vanishes, and nothing that I do destroys a living tree, except a felling that I confirm. That changes no other spot's tree, rock or soil.
+4. I get three seeds and two moves each year, and no more. Fellings and rocks share the moves. One that's refused, called off or taken back costs me nothing.
+5. No rock ever appears or vanishes, and nothing that I do destroys a living tree, except a felling that I confirm. That changes no other spot's tree, rock or soil. A seed that's taken back was never planted.
 6. Careful play can raise the forest to the summit in a few centuries. Waiting that long doesn't come close.
 7. Leaving and coming back changes nothing. With the years stopped and no rock or question in hand, whatever I do next has the same result as if I had never left.
 8. However the program ends, even killed in the middle of a save, the file is a whole game that I really had. A kept game is never given up without my yes.
-9. Whatever file I open, every living tree has one ring for each year, and I have at most three seeds and two moves.
+9. Whatever file I open, every living tree has one ring for each year, and I have at most three seeds and two moves, however much I take back.
 10. Later versions still open a kept game, or a copy of it.
+11. Work that I take back leaves no trace. The years that follow are the same as if I had never done it.
+12. `u` never changes a year that has passed, and never gives back more than I spent.
 
 ## Other rules
 - A year is a winter and then a summer. Play begins in 2000, with a forest at the foot that has really been grown since 1910.
@@ -30,6 +32,9 @@ None.
 - A dead tree or a stump stands, with its rings, for about as long as it lived, up to 40 years. A seed or a rock can replace it sooner.
 - A stump catches no snow, calms no wind, and makes no soil or seedlings. A felled seedling with no ring leaves open soil, and its seed isn't given back.
 - With no living tree at the cursor, or no move left, `x` says which, the tree first, and asks nothing.
+- Taking back a seed or a rock brings back the dead tree or the stump that it replaced.
+- The year's work is kept with the game, so `u` still takes it back in a later sitting. Work that was saved by a version without `u` is final.
+- A file whose record of the year's work doesn't match its mountain is refused as damaged.
 - Trees spread a little by themselves: tall ones by cones after a long summer, and low ones by rooting a branch.
 - Soil is never lost.
 - The map and the picture show a usual year with everything standing as it does now. Real years vary around that.
