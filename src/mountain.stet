@@ -44,7 +44,7 @@ pub type Cover = open | rock | tree(Tree)
 pub data Plot { hollow: Hollow, has_soil: Bool, cover: Cover = :open }
 
 // `seed` is the one that it was made from. `year` is the year that's about to begin, and
-// `last_weather` is the one before's.
+// `last_weather` is the one before's. `jobs` is the work that can be taken back, oldest first.
 pub type Mountain {
   pub readonly seed: Int,
   pub readonly year: Size,
@@ -52,6 +52,7 @@ pub type Mountain {
   pub readonly last_weather: Weather = weather.usual,
   pub readonly seeds_left: Size = seeds_per_year,
   pub readonly moves_left: Size = moves_per_year,
+  pub readonly jobs: List<Job> = [],
   climate: Climate = Climate.new(),
   rng: Rng,
 } where plots.size == spot_count
@@ -65,9 +66,9 @@ pub type Mountain {
       @plots[i].hollow == was.hollow and (@plots[i].has_soil or not was.has_soil)
     }
   }
-  // Only a new year brings more seeds and moves.
+  // Only a new year brings more seeds and moves. Taking work back returns those that it spent.
   claim @seeds_left <= seeds_per_year and @moves_left <= moves_per_year
-  claim every method except [pass_year] {
+  claim every method except [pass_year, take_back] {
     @seeds_left <= old @seeds_left and @moves_left <= old @moves_left
   }
 
@@ -143,7 +144,11 @@ pub fn Mountain.plot(self, spot: Spot) -> read Plot { @plots[spot.index()] }
 pub fn Plot.has_living_tree(self) -> Bool { @cover is :tree(tree) and tree.is_alive() }
 
 // A seed or a rock can take the place of a dead tree or a stump.
-pub fn Plot.is_free(self) -> Bool { @cover is not :rock and not @has_living_tree() }
+fn Cover.is_free(self) -> Bool {
+  self is :open or (self is :tree(tree) and not tree.is_alive())
+}
+
+pub fn Plot.is_free(self) -> Bool { @cover.is_free() }
 
 fn Plot.fence(self) -> Fence {
   match @cover {
@@ -224,6 +229,7 @@ spec fn Plot.has_tree_of_two_meters(self) -> Bool {
 pub fn Mountain.pass_year(edit self) {
   claim @year == old @year + 1
   claim @seeds_left == seeds_per_year and @moves_left == moves_per_year
+  claim @jobs.is_empty()
 
   // Each tree that was alive is still there, with the rings that it had and one more.
   claim every i, plot in old @plots { has_one_more_ring(plot, @plots[i]) }
@@ -251,6 +257,7 @@ pub fn Mountain.pass_year(edit self) {
   @spread()
   @seeds_left = seeds_per_year
   @moves_left = moves_per_year
+  @jobs.clear()
 }
 
 spec fn has_one_more_ring(before: Plot, after: Plot) -> Bool {

@@ -340,3 +340,34 @@ test "a stump catches no snow, calms no wind, and makes no soil or seedlings" (s
   expect felled.trees().is_empty()
   expect felled.plots.map(plot => plot.has_soil) == cleared.plots.map(plot => plot.has_soil)
 }
+
+test "work is taken back from the latest to the first, and each time all is as it was" {
+  var mountain = workplace()
+  mountain.plant(at(0))
+  mountain.pass_year()
+
+  // The rock replaces a snag, and the first seed a stump.
+  var earlier: List<List<u8>> = [bytes.encode(mountain)]
+  mountain.move_rock(at(5), at(0))
+  earlier.push(bytes.encode(mountain))
+  mountain.fell(at(6))
+  for step in [6, 5, 1] {
+    earlier.push(bytes.encode(mountain))
+    mountain.plant(at(step))
+  }
+
+  for expected in reverse earlier {
+    _ = mountain.take_back()
+    expect bytes.encode(mountain) == expected
+  }
+
+  expect mountain.take_back() fails :no_work and mountain.jobs.is_empty()
+}
+
+test "a wild seedling stands again when its felling is taken back, and isn't a seed to take back" {
+  var mountain = workplace()
+  mountain.fell(at(6))
+  expect mountain.take_back() is :felled(_, _)
+  expect mountain.take_back() fails :no_work
+  expect bytes.encode(mountain) == bytes.encode(workplace())
+}

@@ -1,5 +1,12 @@
-// A year's work: planting seeds, moving rocks and felling trees.
+// A year's work: planting seeds, moving rocks and felling trees, and taking those back.
 part of mountain
+
+// A piece of work, with all that it overwrote. `was` is what stood at `spot` or `to`. A seed's
+// lifespan is drawn from the same generator as the weather, so `rng` is that before the draw.
+pub type Job =
+  | planted(spot: Spot, was: Cover, rng: Rng)
+  | moved_rock(from: Spot, to: Spot, was: Cover)
+  | felled(spot: Spot, was: Cover)
 
 pub table Refusal  | message: Str {
   no_seeds         | "You have no seeds left this year."
@@ -8,6 +15,7 @@ pub table Refusal  | message: Str {
   no_soil          | "There's no soil here yet. It forms uphill of trees that have lived for 30 years."
   no_rock          | "There's no rock here."
   no_tree          | "There's no living tree here."
+  no_work          | "There's no work to take back this year."
   rock_in_the_way  | "There's a rock in the way."
   tree_in_the_way  | "There's a living tree in the way."
 }
@@ -30,6 +38,7 @@ pub fn Mountain.plant(edit self, spot: Spot) {
   if @seeds_left == 0 { fail Refusal.no_seeds }
   @plot(spot).check_free()
   if not @plot(spot).has_soil { fail Refusal.no_soil }
+  @jobs.push(:planted(spot, @plot(spot).cover, @rng))
   @sprout_at(spot)
   @seeds_left -= 1
 }
@@ -60,6 +69,7 @@ pub fn Mountain.move_rock(edit self, from: Spot, to: Spot) {
 
   @check_lift(from)
   @plot(to).check_free()
+  @jobs.push(:moved_rock(from, to, @plot(to).cover))
   @plots[from.index()].cover = :open
   @plots[to.index()].cover = :rock
   @moves_left -= 1
@@ -87,6 +97,7 @@ pub fn Mountain.fell(edit self, spot: Spot) {
   claim @year == old @year and @seeds_left == old @seeds_left
 
   @check_fell(spot)
+  @jobs.push(:felled(spot, @plot(spot).cover))
   @plots[spot.index()].fell()
   @moves_left -= 1
 }
@@ -108,6 +119,53 @@ fn Plot.fell(edit self) {
 
   :tree(tree) = edit @cover else return
   if tree.age() > 0 { tree.fell() } else { @cover = :open }
+}
+
+// Undoes the year's latest job, and returns it.
+pub fn Mountain.take_back(edit self) -> Job {
+  job = copy (@jobs.last() else fail Refusal.no_work)
+  if not @could_follow(job) { fail Refusal.no_work }
+  _ = @jobs.pop()
+  match job {
+    :planted(spot, was, rng) => {
+      @plots[spot.index()].cover = was
+      @rng = rng
+      @seeds_left += 1
+    }
+    :moved_rock(from, to, was) => {
+      @plots[to.index()].cover = was
+      @plots[from.index()].cover = :rock
+      @moves_left += 1
+    }
+    :felled(spot, was) => {
+      @plots[spot.index()].cover = was
+      @moves_left += 1
+    }
+  }
+
+  job
+}
+
+// Returns whether the mountain is as this job would have left it. Only a damaged file can have a
+// latest job for which it isn't.
+fn Mountain.could_follow(self, job: Job) -> Bool {
+  match job {
+    :planted(spot, was, _) => {
+      is_new = @plot(spot).cover is :tree(tree) and tree.is_alive() and tree.age() == 0
+      is_new and was.is_free() and @seeds_left < seeds_per_year
+    }
+    :moved_rock(from, to, was) => {
+      has_moved = @plot(from).cover is :open and @plot(to).cover is :rock
+      has_moved and was.is_free() and @moves_left < moves_per_year
+    }
+    :felled(spot, was) => {
+      :tree(tree) = was else return false
+      if not tree.is_alive() or tree.age() != @year - tree.first_year { return false }
+      var plot = Plot { ..@plot(spot), cover: was }
+      plot.fell()
+      plot == @plot(spot) and @moves_left < moves_per_year
+    }
+  }
 }
 
 fn Plot.check_free(self) {
