@@ -28,6 +28,7 @@ pub fn decode(contents: [u8]) -> Snapshot {
 
   // Soil is never lost, and `soil_line` counts on there being some.
   if not snapshot.mountain.plots.any(plot => plot.has_soil) { fail Flaw.damaged }
+  if not snapshot.mountain.can_take_all_back() { fail Flaw.damaged }
   snapshot
 }
 

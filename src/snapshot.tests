@@ -60,6 +60,7 @@ data LooseMountain {
   plots: List<mountain.Plot>,
   seeds_left: Int,
   moves_left: Int,
+  jobs: List<mountain.Job> = [],
   rng: random.Rng,
 }
 
@@ -97,8 +98,75 @@ test "a mountain with no soil is refused" {
   expect decode(bare) fails :damaged
 }
 
+// On mountain 1, these have open soil, an old tree, a rock and open ground.
+const soil = Spot { step: 0, lane: 0 }
+const old_tree = Spot { step: 2, lane: 0 }
+const rock = Spot { step: 12, lane: 1 }
+const beside_rock = Spot { step: 13, lane: 1 }
+
+fn worked_mountain() -> Mountain {
+  var worked = Mountain.new(1)
+  worked.plant(soil)
+  worked.move_rock(rock, beside_rock)
+  worked.fell(old_tree)
+  worked
+}
+
+fn forged_work(jobs: [mountain.Job], seeds_left: Int = 0, moves_left: Int = 0) -> List<u8> {
+  forged((edit loose) => {
+    loose = LooseMountain { ..loose, plots: worked_mountain().plots, jobs, seeds_left, moves_left }
+  })
+}
+
+test "work that would give back more than was spent is refused" {
+  jobs = worked_mountain().jobs
+  expect decode(forged_work(jobs, seeds_left: 2)).mountain.jobs.size == 3
+  expect decode(forged_work(jobs, seeds_left: 3)) fails :damaged
+  expect decode(forged_work(jobs, moves_left: each(1, 2))) fails :damaged
+  expect decode(forged_work(jobs + [jobs[each(0..3)]])) fails :damaged
+}
+
+test "work that would make or destroy a rock or a tree is refused" {
+  rng = random.new(1)
+  living = Spot { step: 1, lane: 0 }
+  other_tree = worked_mountain().plot(living).cover
+  jobs: List<mountain.Job> = [
+    :planted(living, :open, rng),
+    :planted(beside_rock, :open, rng),
+    :planted(soil, :rock, rng),
+    :planted(soil, other_tree, rng),
+    :moved_rock(living, beside_rock, :open),
+    :moved_rock(rock, living, :open),
+    :moved_rock(rock, beside_rock, :rock),
+    :felled(old_tree, :rock),
+    :felled(old_tree, other_tree),
+    :felled(rock, other_tree),
+  ]
+
+  for job in jobs { expect decode(forged_work([job])) fails :damaged }
+}
+
+test "a felling from a year that has passed is refused" {
+  var later = worked_mountain()
+  felling = later.jobs[2]
+  later.pass_year()
+  stale = forged((edit loose) => {
+    loose = LooseMountain {
+      ..loose,
+      year: 2001,
+      plots: later.plots,
+      jobs: [felling],
+      moves_left: 1,
+    }
+  })
+
+  expect decode(stale) fails :damaged
+}
+
 test "whatever opens keeps the rules, and can be played" (changes: List<(u16, u8)>) {
-  var body = bytes.encode(new_game())
+  var game = new_game()
+  if each(false, true) { game.mountain = worked_mountain() }
+  var body = bytes.encode(game)
   for (at, byte) in changes.first_items(3) { body[at % body.size] = byte }
   var app = App.resume(decode(sealed(body)) catch _ { return })
   for _ in 0..2 {

@@ -146,6 +146,15 @@ pub fn Mountain.take_back(edit self) -> Job {
   job
 }
 
+pub fn Mountain.can_take_all_back(self) -> Bool {
+  var earlier = copy self
+  for _ in @jobs {
+    _ = earlier.take_back() catch _ { return false }
+  }
+
+  true
+}
+
 // Returns whether the mountain is as this job would have left it. Only a damaged file can have a
 // latest job for which it isn't.
 fn Mountain.could_follow(self, job: Job) -> Bool {
