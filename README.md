@@ -19,6 +19,7 @@ The map shows the whole mountain from above, with the snow of a usual winter. Th
 | `p` | Plant a seed, three times a year |
 | `m` | Lift a rock or set it down, for one of the year's two moves. Esc leaves it where it was |
 | `x` | Fell a living tree, for one of the same two moves. It asks first: `y` fells it, and `n` or Esc leaves it |
+| `u` | Take back the year's latest planting, move of a rock or felling. Press it again for the one before |
 | Space, `d`, `r` | Pass a year, pass a decade, or let the years run |
 | Enter | Read the rings of the trunk under the cursor |
 | `s` | Look at winter or summer |
@@ -29,6 +30,7 @@ The map shows the whole mountain from above, with the snow of a usual winter. Th
 - Seeds need soil. A tree makes some uphill of itself when it's 30 years old, and more when it's 70.
 - In the open, trees stay mats and flags. A ribbon of them across the slope calms the wind for those above, but its drift buries the nearest ground.
 - If a tree buries ground that you need, fell it. Its stump (`┴`) catches no snow and calms no wind, and keeps its rings until it rots.
+- Work that you take back leaves no trace, and you have its seed or its move again. It's final once its year has passed, and there's no redo. While a rock is lifted, `u` only leaves it where it was.
 
 ## Keeping your forest
 The game saves itself, and the same command brings you back to it.
@@ -39,7 +41,7 @@ The game saves itself, and the same command brings you back to it.
 
 If a save fails, play goes on and it keeps trying. The top line of the screen says why, until a save works. Quitting unsaved gives the reason on standard error and exits 1. Ctrl-C and signals keep their own exit codes.
 
-**Continuing.** Everything is as you left it, down to the cursor, the season and the weather to come. The years are stopped, a lifted rock is in its old place, and an unanswered question counts as no. Neither costs a move.
+**Continuing.** Everything is as you left it, down to the cursor, the season, the weather to come and the work that you can take back. The years are stopped, a lifted rock is in its old place, and an unanswered question counts as no. Neither costs a move.
 
 **Beginning again.** If a game is kept, `--new` asks whether to give it up, and names its year. `y` replaces it. `n` or Esc exits 0, and leaves the file untouched.
 

@@ -13,7 +13,8 @@ pub type Screen = help | slope | rings(Size) | felling | quitting
 pub type Season = winter | summer
 
 // `lifted` is a rock that the player has chosen to move. It stays where it is until they set it
-// down, so it can't be lost. `notice` says what has just happened.
+// down, so it can't be lost. `notice` says what has just happened. `take_backs` counts the jobs
+// that have been taken back in this sitting.
 pub type App {
   pub readonly screen: Screen = :help,
   pub readonly season: Season = :winter,
@@ -23,13 +24,14 @@ pub type App {
   pub readonly is_running: Bool = false,
   pub readonly notice: Text = "",
   pub readonly summit_year: Int? = none,
+  take_backs: Size = 0,
 }
   // Only work and time change the mountain, so looking around or lifting a rock costs nothing.
-  claim every method except [plant, lift_or_set_rock, set_rock, fell, pass_years] {
+  claim every method except [plant, lift_or_set_rock, set_rock, fell, take_back, pass_years] {
     identical(@mountain, old @mountain)
   }
-  // Only time, or a yes to the question, can take a living tree.
-  claim every method except [fell, pass_years] {
+  // Only time, or a yes to the question, can take a living tree, unless it's a seed taken back.
+  claim every method except [fell, take_back, pass_years] {
     mountain.keeps_living_trees((old @mountain).plots, @mountain.plots)
   }
   claim every method except [ask_to_fell] { @screen is not :felling or old @screen is :felling }
@@ -39,7 +41,11 @@ pub type App {
   }
   // No change to the mountain can hide from `revision`, even after several of them.
   claim every method {
-    identical(@mountain, old @mountain) or has_moved_on(old @mountain, @mountain)
+    if @take_backs == old @take_backs {
+      identical(@mountain, old @mountain) or has_moved_on(old @mountain, @mountain)
+    } else {
+      @take_backs > old @take_backs
+    }
   }
   // A win is never taken back.
   claim every method { old @summit_year is none or @summit_year == old @summit_year }
@@ -74,13 +80,21 @@ pub proof fn resuming_restores_the_game(app: App) {
 }
 
 // This changes whenever the snapshot does, and is much cheaper to make and to compare. The mountain
-// can't change without a year passing, or a seed or a move being spent.
-pub data Revision { year: Size, work_left: Size, cursor: Spot, season: Season, summit_year: Int? }
+// can't change without a year passing, a seed or a move being spent, or a job being taken back.
+pub data Revision {
+  year: Size,
+  work_left: Size,
+  take_backs: Size,
+  cursor: Spot,
+  season: Season,
+  summit_year: Int?,
+}
 
 pub fn App.revision(self) -> Revision {
   Revision {
     year: @mountain.year,
     work_left: @mountain.seeds_left + @mountain.moves_left,
+    take_backs: @take_backs,
     cursor: @cursor,
     season: @season,
     summit_year: @summit_year,
@@ -229,13 +243,36 @@ pub fn App.fell(edit self) {
     return
   }
 
-  @notice = "You fell the tree."
+  @report_work("You fell the tree.", trees_before)
+}
+
+fn App.report_work(edit self, work: Str, trees_before: Step?) {
+  @notice = work
   if tree_line_news(trees_before, @mountain.tree_line()) is some(news) { @notice.add(" {news}") }
 }
 
 pub fn App.spare_tree(edit self) {
   @screen = :slope
   @notice = "You leave the tree standing."
+}
+
+pub fn App.take_back(edit self) {
+  if @lifted is not none { return @put_rock_back() }
+  trees_before = @mountain.tree_line()
+  job = @mountain.take_back() catch refusal {
+    @notice = refusal.message
+    return
+  }
+
+  (spot, news) = match job {
+    :planted(spot, _, _) => (spot, "You take back the seed.")
+    :moved_rock(from, _, _) => (from, "You put the rock back.")
+    :felled(spot, _) => (spot, "The tree stands again.")
+  }
+
+  @take_backs += 1
+  @cursor = spot
+  @report_work(news, trees_before)
 }
 
 pub fn App.open_rings(edit self) {

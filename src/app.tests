@@ -53,6 +53,19 @@ test "the cursor starts where a seed would do well" (seed: Int) {
   expect prospects.prospect(site) == :sheltered and app.mountain.seeds_left == 2
 }
 
+test "the revision changes when a seed is taken back and planted somewhere else" {
+  var app = App.new(1)
+  app.move_cursor(-steps, -lanes)
+  app.plant()
+  before = app.revision()
+
+  app.take_back()
+  app.move_cursor(10, 0)
+  app.plant()
+  app.move_cursor(-10, 0)
+  expect app.mountain.seeds_left == 2 and app.revision() != before
+}
+
 test "each year's news says which way the tree line went, or else what the weather was" {
   var app = App.new(1), rises = 0, falls = 0
   for year in 2000..2600 {

@@ -13,9 +13,9 @@ const keys: List<(Text, Text)> = [
   ("p", "plant a seed, {seeds_per_year} times a year"),
   ("m", "lift a rock or set it down, for one of {moves_per_year} moves a year"),
   ("x", "fell a living tree, for one of the same moves"),
+  ("u", "take back this year's latest seed, rock move or felling"),
   ("space, d, r", "pass a year, pass a decade, or let the years run"),
-  ("enter", "read a trunk's growth rings"),
-  ("s", "look at winter or summer"),
+  ("enter, s", "read a trunk's growth rings, or look at winter or summer"),
   ("?, q", "show this page, or quit"),
 ]
 

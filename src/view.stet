@@ -70,8 +70,8 @@ fn handle_help_keys(edit app: App) {
 }
 
 fn felling_dialog(edit app: App) {
-  ui.dialog("fell", "Fell this tree?", () => {
-    ui.text("It takes a move, and can't be undone.")
+  ui.dialog("fell", "Fell this tree?", width: :fixed(55), () => {
+    ui.text("It takes a move, and is final once the year passes.")
     key_line([("y", "fell it"), ("n", "leave it")])
     if ui.is_pressed(:char('y')) { app.fell() }
     if is_either_pressed(:escape, 'n') { app.spare_tree() }
@@ -225,6 +225,7 @@ fn handle_slope_keys(edit app: App) {
   if ui.is_pressed(:char('p')) { app.plant() }
   if ui.is_pressed(:char('m')) { app.lift_or_set_rock() }
   if ui.is_pressed(:char('x')) { app.ask_to_fell() }
+  if ui.is_pressed(:char('u')) { app.take_back() }
   if ui.is_pressed(:escape) { app.put_rock_back() }
   if ui.is_pressed(:char(' ')) { app.pass_years(1) }
   if ui.is_pressed(:char('d')) { app.pass_years(10) }
