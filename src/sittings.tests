@@ -126,6 +126,24 @@ test "a lifted rock and an unanswered question cost nothing" with scenarios {
   })
 }
 
+test "work can be taken back in a later sitting, and leaves no trace in the file" with scenarios {
+  set_time_limit(120s)
+  on_machine(scene: () => {
+    first = begin("--seed 1 --game a")
+    untouched = contents("a")
+    first.press("p" + walk(2, 3120) + "mlm" + walk(1, 3020) + "xy", "You fell the tree.")
+    _ = first.quit()
+
+    for news in ["The tree stands again.", "You put the rock back.", "You take back the seed."] {
+      game = resume("--game a", 2000)
+      game.press("u", news)
+      _ = game.quit()
+    }
+
+    expect contents("a") == untouched
+  })
+}
+
 test "the years are stopped on coming back" with scenarios {
   on_machine(scene: () => {
     first = begin("--seed 1 --game a")
@@ -287,7 +305,7 @@ test "each kind of change is in the file within two seconds" with scenarios {
   set_time_limit(120s)
   on_machine(scene: () => {
     game = begin("--seed 1 --game a")
-    for keys in [walk(1, 3000), "p", "ll", "xy", "Lllj", "mlm", "s", " ", "d"] {
+    for keys in [walk(1, 3000), "p", "ll", "xy", "Lllj", "mlm", "u", "s", " ", "d"] {
       before = contents("a")
       game.process.type_text(keys)
       scenarios.wait(2s)

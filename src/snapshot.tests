@@ -28,9 +28,27 @@ test "a game that the first version kept still opens" {
   expect app.mountain.seeds_left == 2 and app.mountain.moves_left == 1
   expect app.plot().cover is :tree(stump) and stump.is_stump() and stump.age() == 69
 
+  // It has no record of that felling.
+  app.take_back()
+  expect app.notice == "There's no work to take back this year."
+
   app.pass_years(30)
   app.move_cursor(-2, 0)
   expect app.plot().cover is :tree(tree) and tree.age() == 30 and tree.rings[29].width == 71
+}
+
+// The first version that had `u` wrote this, with a job of each kind. Never change it either.
+const with_jobs: [u8] = embed "../test/games/with_jobs"
+
+test "work that an earlier version kept can still be taken back" {
+  var kept = decode(with_jobs).mountain
+  expect kept.take_back() is :planted(_, :tree(stump), _) and stump.is_stump()
+  expect kept.take_back() is :felled(_, _)
+  expect kept.take_back() is :moved_rock(_, _, _)
+  expect kept.seeds_left == 3 and kept.moves_left == 2 and kept.plot(rock).cover is :rock
+
+  for _ in 0..10 { kept.pass_year() }
+  expect kept.plot(old_tree).cover is :tree(tree) and tree.rings[78].width == 123
 }
 
 test "what isn't a saved game is refused" {

@@ -95,8 +95,21 @@ fn kill_an_old_game() {
   again.quit()
 }
 
+fn take_back_after_leaving() {
+  var game = start(34)
+  game.press("", "Raising the Tree Line")
+  game.press("\rHHHHkkkkkkjllxy", "Stump, 82 rings")
+  game.quit()
+
+  var again = start(34)
+  again.press("", "Welcome back to 2000.")
+  again.press("u", "Tall tree, 3.20 m, 82 rings")
+  again.quit()
+}
+
 fn main() {
   play_a_long_game()
   close_the_terminal()
   kill_an_old_game()
+  take_back_after_leaving()
 }
