@@ -257,6 +257,15 @@ pub fn App.spare_tree(edit self) {
 }
 
 pub fn App.take_back(edit self) {
+  spec was = old @mountain
+  claim if old @lifted is not none or was.jobs.is_empty() {
+    identical(@mountain, was) and @cursor == old @cursor
+  }
+
+  claim @lifted is none and @season == old @season and @is_running == old @is_running
+  claim @mountain.year == was.year and mountain.keeps_past_years(was.plots, @mountain.plots)
+  claim mountain.keeps_all_but_latest_seed(was, @mountain.plots)
+
   if @lifted is not none { return @put_rock_back() }
   trees_before = @mountain.tree_line()
   job = @mountain.take_back() catch refusal {
@@ -273,6 +282,35 @@ pub fn App.take_back(edit self) {
   @take_backs += 1
   @cursor = spot
   @report_work(news, trees_before)
+}
+
+// These three are only here to be proved. An identical mountain has the same weather to come, and
+// the same earlier jobs, so they hold for each further take-back too.
+pub fn planting_leaves_no_trace(take app: App) -> ProofOnly<Bool> {
+  claim result
+
+  before = copy app.mountain
+  app.plant()
+  if app.mountain.seeds_left < before.seeds_left { app.take_back() }
+  proof_only(identical(app.mountain, before))
+}
+
+pub fn moving_leaves_no_trace(take app: App) -> ProofOnly<Bool> {
+  claim result
+
+  before = copy app.mountain
+  app.lift_or_set_rock()
+  if app.mountain.moves_left < before.moves_left { app.take_back() }
+  proof_only(identical(app.mountain, before))
+}
+
+pub fn felling_leaves_no_trace(take app: App) -> ProofOnly<Bool> {
+  claim result
+
+  before = copy app.mountain
+  app.fell()
+  if app.mountain.moves_left < before.moves_left { app.take_back() }
+  proof_only(identical(app.mountain, before))
 }
 
 pub fn App.open_rings(edit self) {
@@ -304,6 +342,7 @@ pub fn App.start_or_stop(edit self) { @is_running = not @is_running }
 
 pub fn App.pass_years(edit self, years: Size) {
   claim @mountain.year == (old @mountain).year + years
+  claim if years > 0 { @mountain.jobs.is_empty() }
   claim if years > 0 and @mountain.is_summit_forested() { @summit_year is not none }
 
   // A new win is dated to one of these years. If that's the last, its tree is on the summit now.

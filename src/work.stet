@@ -123,6 +123,17 @@ fn Plot.fell(edit self) {
 
 // Undoes the year's latest job, and returns it.
 pub fn Mountain.take_back(edit self) -> Job {
+  claim if fails { identical(self, old self) }
+  claim if succeeds { identical(@jobs + [result], old @jobs) }
+  claim if succeeds {
+    (@seeds_left - old @seeds_left, @moves_left - old @moves_left)
+      == if result is :planted(_, _, _) { (1, 0) } else { (0, 1) }
+  }
+
+  claim @year == old @year and @last_weather == old @last_weather
+  claim keeps_past_years(old @plots, @plots)
+  claim keeps_all_but_latest_seed(old self, @plots)
+
   job = copy (@jobs.last() else fail Refusal.no_work)
   if not @could_follow(job) { fail Refusal.no_work }
   _ = @jobs.pop()
@@ -185,5 +196,22 @@ fn Plot.check_free(self) {
 pub spec fn keeps_living_trees(before: [Plot], after: [Plot]) -> Bool {
   every i, plot in before {
     if plot.cover is :tree(tree) and tree.death is none { after[i] == plot }
+  }
+}
+
+// Every tree that has lived a year, even a dead one, is still there with the same rings.
+pub spec fn keeps_past_years(before: [Plot], after: [Plot]) -> Bool {
+  every i, plot in before {
+    if plot.cover is :tree(was) and not was.rings.is_empty() {
+      after[i].cover is :tree(now) and now.rings == was.rings and now.crown == was.crown
+    }
+  }
+}
+
+pub spec fn keeps_all_but_latest_seed(before: Mountain, after: [Plot]) -> Bool {
+  every i, plot in before.plots {
+    if plot.has_living_tree() and after[i] != plot {
+      before.jobs.last() is some(:planted(spot, _, _)) and spot.index() == i
+    }
   }
 }
