@@ -52,7 +52,7 @@ If a save fails, play goes on and it keeps trying. The top line of the screen sa
 
 ## What's proved
 **Rings**
-- Every living tree has exactly one ring for each year from its first until now, whether or not it grew. Each year adds one ring to every tree that began it alive, and changes none of its earlier rings. A stump has exactly the rings that its tree had, one for each year before the felling. A dead tree or a stump stays as it was until it's due to rot, unless you replace it.
+- Every living tree has exactly one ring for each year from its first until now, whether or not it grew. Each year adds one ring to every tree that began it alive, and changes none of its earlier rings. A stump has exactly the rings that its tree had, one for each year before the felling. A dead tree or a stump stays as it was until it's due to rot, unless you replace it or take back its felling.
 - Each new ring is true: it has that year's snow, the days that the tip was uncovered, the share of the branches that the wind took, and the width that follows from those branches' days and losses. It shows damage exactly when a branch stuck out, and it's empty if the tip had no growing day.
 
 **A tree's year**
@@ -69,12 +69,14 @@ If a save fails, play goes on and it keeps trying. The top line of the screen sa
 
 **Your work**
 - You get three seeds and two moves a year, and rocks and fellings share the moves. A seed is accepted whenever you have one and the spot is free soil. With a move left, a rock can go to any free spot, and any living tree can be felled. Each uses up exactly one seed or move and changes no other spot's tree, rock or soil, and a refusal changes nothing on the mountain. Nor does looking around, lifting a rock and putting it back, or calling off a felling.
-- Once the mountain is made, no rock appears or vanishes. Nothing that you do harms a living tree directly, though it can change its snow, except a yes to the question of felling. That takes the tree at the cursor, and leaves a stump, or open ground if it had no ring.
+- Once the mountain is made, no rock appears or vanishes. Nothing that you do harms a living tree directly, though it can change its snow, except a yes to the question of felling. That takes the tree at the cursor, and leaves a stump, or open ground if it had no ring. The only living tree that taking back can remove is the seed that it takes back.
+- Taking back a planting, a move of a rock or a felling leaves the whole mountain exactly as it was before, with the same seeds, moves, weather to come and earlier work to take back. With no such work, or with a rock lifted, it changes nothing on the mountain.
+- Once a year has passed, none of its work is left to take back. Taking back never changes the year or a ring, the season that you're looking at, or whether the years are running.
 
 **Saved games**
 - If a file opens, then with any one byte changed it's refused.
-- Whatever file opens, every living tree has one ring for each year, and you have at most three seeds and two moves. That's checked as each file is read, and play is proved to keep it so.
-- A game that's resumed from what's taken to be saved has the same mountain, weather to come, cursor, season and year of a win, with the years stopped and no rock or question in hand. Writing that as bytes and reading it back is only tested.
+- Whatever file opens, every living tree has one ring for each year, and you have at most three seeds and two moves. That's checked as each file is read, and play is proved to keep it so, whatever you take back.
+- A game that's resumed from what's taken to be saved has the same mountain, weather to come, work to take back, cursor, season and year of a win, with the years stopped and no rock or question in hand. Writing that as bytes and reading it back is only tested.
 - Once `--new` has found a kept game to ask about, the sitting saves nothing unless the answer is yes. Finding that game, and which keys mean yes, are only tested.
 
 **Crashes.** In the modules for the seasons, crowns, trees, drifts, weather and mountain, no index, division or sum can fail, and no length, wind or count of days can leave its range. That leaves out the count of years, and the check that the mountain has some soil.
@@ -87,11 +89,12 @@ These are only tested:
 - How the weather varies, how the mountain is first made, when trees spread and make soil, and the shapes that they take.
 - That a stump catches no snow, calms no wind and makes no soil or seedlings.
 - That the cursor and the years wait while the question of felling is open.
+- Where `u` takes the cursor, that it does nothing on the other screens, and that a file whose record of work doesn't match its mountain is refused. Generated games with take-backs, some over several sittings, are compared with games that never had that work.
 - That a win in the middle of a decade is dated to its first year. It's only proved to be dated within that decade.
 - What a bad ring blames. Tests work the year out again without each of the wind, the snow and the cold.
 - The map's advice. Tests compare each free spot's color, and its mark or its line of advice, with what a seed gets when it's really planted there.
 - The keys, the news and all that's drawn. Tests compare the map's cells and the rings' figures with the mountain, the chart's dates with its bars, the lines on a trunk's cut face with its caption, and the side view's rock, snow and soil with the cursor's spot. The side view's trees have only a few examples.
-- When and where the game is saved, the warnings, the refusals, and that only one copy plays a game. Tests run several copies on a simulated machine, with kills, power cuts and a failing disk, and check that the file is a game that was really had. A script closes and kills the built program. A file from the first version is kept, for later ones to open.
+- When and where the game is saved, the warnings, the refusals, and that only one copy plays a game. Tests run several copies on a simulated machine, with kills, power cuts and a failing disk, and check that the file is a game that was really had. A script closes and kills the built program. A file from the first version, and one with work to take back, are kept for later versions to open.
 - The game's balance. Whole games on generated mountains test that careful play reaches the summit within three centuries, and that five centuries of waiting don't. Thousands of years of waiting sometimes do. One game tests that felling can rescue a summit that a ribbon has buried.
 
 In all other code, which includes moving between spots and drawing, the indexes and sums that the compiler can't prove are checked as the game runs.
