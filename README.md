@@ -69,15 +69,16 @@ If a save fails, play goes on and it keeps trying. The top line of the screen sa
 
 **Your work**
 - You get three seeds and two moves a year, and rocks and fellings share the moves. A seed is accepted whenever you have one and the spot is free soil. With a move left, a rock can go to any free spot, and any living tree can be felled. Each uses up exactly one seed or move and changes no other spot's tree, rock or soil, and a refusal changes nothing on the mountain. Nor does looking around, lifting a rock and putting it back, or calling off a felling.
-- Once the mountain is made, no rock appears or vanishes. Nothing that you do harms a living tree directly, though it can change its snow, except a yes to the question of felling. That takes the tree at the cursor, and leaves a stump, or open ground if it had no ring. The only living tree that taking back can remove is the seed that it takes back.
-- Taking back a planting, a move of a rock or a felling leaves the whole mountain exactly as it was before, with the same seeds, moves, weather to come and earlier work to take back. With no such work, or with a rock lifted, it changes nothing on the mountain.
+- Once the mountain is made, no rock appears or vanishes. Your work can change a living tree's snow, but only a felling that you confirm harms it directly. That takes the tree at the cursor, and leaves a stump, or open ground if it had no ring.
+- Taking back a planting, a move of a rock or a felling leaves the whole mountain exactly as it was before, with the same seeds, moves, weather to come and earlier work to take back. That's proved for `u` straight after the work. It's only tested if you first walk away, take back later work, or leave and come back.
+- With no work to take back, or with a rock lifted, `u` changes nothing on the mountain. The only living tree that it can ever remove is the seed that it takes back.
 - Once a year has passed, none of its work is left to take back. Taking back never changes the year or a ring, the season that you're looking at, or whether the years are running.
 
 **Saved games**
 - If a file opens, then with any one byte changed it's refused.
 - Whatever file opens, every living tree has one ring for each year, and you have at most three seeds and two moves. That's checked as each file is read, and play is proved to keep it so, whatever you take back.
-- A game that's resumed from what's taken to be saved has the same mountain, weather to come, work to take back, cursor, season and year of a win, with the years stopped and no rock or question in hand. Writing that as bytes and reading it back is only tested.
-- Once `--new` has found a kept game to ask about, the sitting saves nothing unless the answer is yes. Finding that game, and which keys mean yes, are only tested.
+- A game continues with the same mountain, weather to come, work to take back, cursor, season and year of a win, with the years stopped and no rock or question in hand. Writing those to the file and reading them back is only tested.
+- Once `--new` asks whether to give up a kept game, nothing is saved unless you say yes. Finding that game, leaving it untouched until the question is asked, and which keys mean yes are only tested.
 
 **Crashes.** In the modules for the seasons, crowns, trees, drifts, weather and mountain, no index, division or sum can fail, and no length, wind or count of days can leave its range. That leaves out the count of years, and the check that the mountain has some soil.
 
