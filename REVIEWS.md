@@ -32,3 +32,36 @@ All of it was on the built program, in a terminal.
 - A file that's emptied, replaced, moved or removed during play. Chains of links, a dangling one and a loop. Pipes, devices, odd and long names, and the largest and smallest seeds.
 
 I didn't try a full disk, or a file that its owner may not write.
+
+## 2027-01-07, again: terminals, failing disks and whole games
+This looks where the review above didn't. I found three small bugs, and none in the mountain's rules. The code hasn't changed, so the three above are still open.
+
+### Bugs, worst first
+1. **What was done just before Ctrl-Z isn't saved while the game is suspended.**
+   - Input: from a shell, run `tmp/main --game a --seed 1`, and press Enter. After a second, press `d`, `d` and Ctrl-Z, about 0.15 s apart. Wait ten seconds, run `kill -9 %1`, and open `a` again.
+   - Right: "Welcome back to 2020.", the year that was on the screen. README.md says that the game "is saved within two seconds of any change".
+   - Seen: "Welcome back to 2010.", with no warning. A copy of the file that's made while it's suspended has 2010 too. Only about the last half second of play is at risk, and `fg`, a plain `kill` or closing the terminal does save it.
+2. **Without full color, the mark of bare soil can't be seen.**
+   - Input: run `env -u COLORTERM TERM=xterm-256color tmp/main --game b --seed 1`, press Enter, and look at row 2 at 3,150 m, just right of the cursor.
+   - Right: a `_` that shows. README.md tells the player to know "brown soil (`_`)" by it, and it does show in full color and with `NO_COLOR`.
+   - Seen: a blank cell, since the `_` is drawn in color 95 on color 95. So is all other bare soil, and its entry in the map's key. With `TERM=xterm` it's yellow on yellow. The cell's color still sets it apart from scree.
+3. **After a full disk, quitting prints advice for a programmer.** This is like bug 3 above, by another route.
+   - Input: make the disk say that it's full when a file is synced, as a network disk can. With a kept game `a`, run `strace -f -o /dev/null -e inject=fsync,fdatasync:error=ENOSPC tmp/main --game a`, press `d`, and quit.
+   - Right: just the reason, "the forest isn't saved in a: the disk is full", as README.md says of quitting unsaved.
+   - Seen: before that comes "A file failed to close as it was dropped, so its last writes may be lost. To handle that, call Disk.close. (said once an hour)". The exit code is rightly 1, and the kept game is whole.
+
+### For the owner to decide
+- **The question at `x` can hide the tree that it asks about.** At 80 by 22, it covers the foot of the picture, and row 1 of the map from 3,120 m up. For a tree there, the cursor can't be seen, and the line under the map doesn't give the row. Should the question keep clear of the map?
+
+### What I tried
+On the built program, in a terminal:
+- A file that can't be written or read, and a folder that can't be written, listed or entered. A limit on file size, and errors from writing, syncing, locking and renaming, for both new and kept games. Each failure was reported, and no kept game was harmed. The full disk was injected, and not a real one.
+- The game's folder removed, moved, swapped or turned into a link during play, and a link that's removed or pointed elsewhere. A link at each level of `~/.local/state/treeline`, odd values of `HOME` and `XDG_STATE_HOME`, and two games at once with 255-byte names.
+- Ctrl-Z followed by `fg`, `bg`, `kill`, `exit` or a closed terminal. A closed terminal with SIGHUP ignored. A terminal that stops taking output, where SIGTERM takes 12 s to end the game, which is whole.
+- Full color, 256 colors, 16 and none. Pastes, the mouse wheel, keypad and control keys, and keys that are pressed while the terminal is too small.
+- Seeds 1 to 3, played to the summit from the screen alone, in 217 to 220 years. On a forest that had won, 600 presses of `d` took under a second and 27 MB.
+
+In tests that I didn't commit:
+- The first screen of 3,000 mountains has a tree line, and a cursor on free soil. The tests' careful forester won all of 300 mountains within three centuries.
+- Seeds were really planted where the map gives advice, on 12 mountains at five dates. From 3,200 m up, 98% of those on green lived ten years, as did 47% on late snow, 18% on bare soil and 3% under a drift.
+- In 550,000 rings, none blamed a wind, a snow or a cold that its own figures rule out. No tree was said to die of the wind when its last rings all blamed the snow, or the other way around.
