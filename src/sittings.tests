@@ -1,4 +1,7 @@
 // Whole sittings, in which copies of the real main share a simulated machine.
+import file_details
+import io
+import system
 import unix
 import extra/tui
 import server/scenarios { HostProcess, becomes_true, read_file_bytes, start_command, write_file }
@@ -178,6 +181,57 @@ test "with no --game, each seed has its own file in the state folder" with scena
     _ = resume("--seed 1", 2010)
     _ = begin("--seed {seed} --game b")
     expect contents("b") == first_year
+  })
+}
+
+const state_setting = "XDG_STATE_HOME=/state"
+
+// Makes a link in the folder of games.
+fn link(name: Str, target: Str) {
+  scenarios.main_host().run_function(() => {
+    {
+      io.make_private_folders("/state/treeline")
+      file_details.make_symlink(system.any_path(target), "/state/treeline/{name}")
+    } catch e {
+      panic("the link wasn't made: {e}")
+    }
+  })
+}
+
+test "a game that's reached by a link in the folder is kept where that leads" with scenarios {
+  set_time_limit(120s)
+  on_machine([state_setting], () => {
+    keep_seed_1("/state/treeline/seed-1", 2030)
+    link("middle", "seed-1")
+    link("game", each("seed-1", "/state/treeline/seed-1", "middle"))
+    game = resume("", 2030)
+    game.press("d", "Year 2040")
+    expect scenarios.consistently(2s, () => not game.screen().contains("isn't saved"))
+    expect start_command("--seed 1", has_terminal: true).wait_for_exit(1s) == 1
+    expect game.quit() == "Saved the year 2040 in /state/treeline/game."
+    _ = resume("--seed 1", 2040)
+  })
+}
+
+test "a new game begins where a link leads to no file yet" with scenarios {
+  on_machine([state_setting], () => {
+    link("game", "mine")
+    game = begin("")
+    game.press("d", "Year 2010")
+    expect game.quit() == "Saved the year 2010 in /state/treeline/game."
+    expect kept("/state/treeline/mine").mountain.year == 2010
+  })
+}
+
+test "a link that leads out of the folder is refused" with scenarios {
+  on_machine([state_setting], () => {
+    if each(true, false) { keep_seed_1("/state/out", 2030) }
+    before = read_file_bytes("/state/out")
+    link("middle", "../out")
+    link("game", each("../out", "/state/out", "middle"))
+    refused = start_command("", has_terminal: true)
+    expect refused.wait_for_exit(1s) == 1 and read_file_bytes("/state/out") == before
+    expect refused.stderr().ends_with("treeline: /state/treeline/game: access is denied\n")
   })
 }
 
