@@ -186,15 +186,15 @@ test "with no --game, each seed has its own file in the state folder" with scena
 
 const state_setting = "XDG_STATE_HOME=/state"
 
+fn on_disk<T: Owned>(work: fn() -> T fails io.Error) -> T {
+  scenarios.main_host().run_function(() => work() catch e { panic("the disk failed: {e}") })
+}
+
 // Makes a link in the folder of games.
 fn link(name: Str, target: Str) {
-  scenarios.main_host().run_function(() => {
-    {
-      io.make_private_folders("/state/treeline")
-      file_details.make_symlink(system.any_path(target), "/state/treeline/{name}")
-    } catch e {
-      panic("the link wasn't made: {e}")
-    }
+  on_disk(() => {
+    io.make_private_folders("/state/treeline")
+    file_details.make_symlink(system.any_path(target), "/state/treeline/{name}")
   })
 }
 
@@ -220,6 +220,52 @@ test "a new game begins where a link leads to no file yet" with scenarios {
     game.press("d", "Year 2010")
     expect game.quit() == "Saved the year 2010 in /state/treeline/game."
     expect kept("/state/treeline/mine").mountain.year == 2010
+  })
+}
+
+table Naming | arguments: Str             | file: Str {
+  usual      | ""                         | "game"
+  seed       | "--seed 1"                 | "seed-1"
+  given      | "--game /state/treeline/a" | "a"
+}
+
+table Spelling | prefix: Str {
+  bare         | ""
+  dotted       | "./"
+  roundabout   | "../treeline/"
+  whole        | "/state/treeline/"
+}
+
+test "however a game is reached, its own file has the sitting, and no other name changes" (
+  naming: Naming,
+  spellings: List<Spelling>,
+  is_kept: Bool,
+) with scenarios {
+  set_time_limit(120s)
+  on_machine([state_setting], () => {
+    var name: Text = naming.file, links = Map<Text, Text>()
+    for index, spelling in spellings.first_items(4) {
+      target = "{spelling.prefix}name-{index}"
+      link(name, target)
+      links[name] = target
+      name = "name-{index}"
+    }
+
+    path = "/state/treeline/{name}"
+    if is_kept { keep_seed_1(path, 2000) }
+    game = if is_kept { resume(naming.arguments, 2000) } else { begin(naming.arguments) }
+    game.press("s ", "Year 2001")
+    expect becomes_true(2s, () => kept(path).mountain.year == 2001)
+    second = start_command("--game {path}", has_terminal: true)
+    expect second.wait_for_exit(1s) == 1 and second.stderr().contains(in_use)
+
+    game.press(" ", "Year 2002")
+    _ = game.quit()
+    expect kept(path).mountain.year == 2002
+    expect on_disk(() => io.list_names("/state/treeline")) == (links.keys() + [name]).sorted()
+    for from, target in links {
+      expect on_disk(() => file_details.link_target("/state/treeline/{from}")) == target.bytes
+    }
   })
 }
 
