@@ -16,6 +16,7 @@ None.
 10. Later versions still open a kept game, or a copy of it.
 11. Work that I take back leaves no trace. The years that follow are the same as if I had never done it.
 12. `u` never changes a year that has passed, and never gives back more than I spent.
+13. When I quit or suspend, what I played is in the game's file, however I reached it, unless the game tells me why not.
 
 ## Other rules
 - A year is a winter and then a summer. Play begins in 2000, with a forest at the foot that has really been grown since 1910.
@@ -51,4 +52,4 @@ None.
 - A game whose file couldn't be made yet doesn't keep a second copy from starting. Whichever saves first has the file.
 - Ctrl-C or a signal at the question of `--new` counts as no, with its own exit code. With no kept game, `--new` asks nothing.
 - An empty `XDG_STATE_HOME` counts as not set. With no home either, and no `--game`, the program says so and exits 1.
-- If the file is a link, the game is kept where it leads. A link in the `treeline` folder can't lead out of it.
+- If the file is a link, or a chain of them, the game is kept where that ends, and the links stay. With no file there yet, a new game begins. A link in the `treeline` folder is refused if it ends outside that folder.

@@ -4,4 +4,4 @@ stet 55 sha384:26ddffcae810c9e652173bd82c143449b901fbec22662ef3d37be99e9c436ea6b
 limits src/main.stet
   may edit $--game, $XDG_STATE_HOME/treeline, $HOME/.local/state/treeline
   may run nothing
-  only src/game_file may use files, system.any_path
+  only src/game_file may use files, system.any_path, system.Path.any_links

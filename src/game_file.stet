@@ -27,8 +27,10 @@ pub type GameFile {
   own: List<List<u8>> = [],
 }
 
-pub fn GameFile.new(take path: Path, take folder_to_make: Path? = none) -> GameFile {
-  GameFile { path, folder_to_make }
+// The player's links are followed. The limits in package.stet keep one that's in the folder of
+// games from leading out of it.
+pub fn GameFile.new(path: Path, take folder_to_make: Path? = none) -> GameFile {
+  GameFile { path: path.any_links(), folder_to_make }
 }
 
 // Takes the file for this copy, and returns its game, or none if there's no such file.
