@@ -39,6 +39,27 @@ fn Sitting.quit(self) -> Text {
   @screen().trim()
 }
 
+const leave_full_screen = "\x1b[?1049l"
+
+// Types the keys and Ctrl-Z, and waits until the shell would have the terminal.
+fn Sitting.suspend_after(self, keys: Str) {
+  @process.type_text("{keys}\x1a")
+  deadline = Clock.monotonic() + 1m
+  while not @process.terminal_output().ends_with(leave_full_screen) {
+    expect Clock.monotonic() < deadline
+    scenarios.wait(5ms)
+  }
+
+  // A simulated Ctrl-Z only stops the task that asked for it, where a real one stops them all.
+  @process.signal(:stop)
+}
+
+// Does what `fg` does, and waits for the screen to show the text.
+fn Sitting.bring_back(self, expected: Str) {
+  @process.signal(:cont)
+  @press("", expected)
+}
+
 fn start(arguments: Str, expected: Str) -> Sitting {
   game = Sitting { process: start_command(arguments, has_terminal: true) }
   game.press("", expected)
@@ -466,6 +487,54 @@ test "q makes sure that the file is still there" with scenarios {
     scenarios.remove_file("a")
     game.press("q", "The forest is saved.")
     expect kept("a").mountain.year == 2000
+  })
+}
+
+test "the last keys before Ctrl-Z are saved, even if the game is then killed" with scenarios {
+  on_machine(scene: () => {
+    game = begin("--seed 1 --game a")
+    scenarios.wait(1s)
+    for _ in 0..2 {
+      game.process.type_text("d")
+      scenarios.wait(100ms)
+    }
+
+    game.suspend_after("")
+    write_file("b", contents("a"))
+    game.process.signal(:kill)
+    _ = game.process.wait_for_exit(1s)
+    for file in ["a", "b"] { _ = resume("--game {file}", 2020) }
+  })
+}
+
+test "a suspended game keeps its lifted rock or its question, and its file" with scenarios {
+  on_machine(scene: () => {
+    game = begin("--seed 1 --game a")
+    (keys, shown, answer, news) = each(
+      (walk(2, 3120) + "ml", "3,130 m: Rock", "m", "You set the rock down."),
+      (walk(1, 3020) + "x", "Fell this tree?", "y", "You fell the tree."),
+    )
+
+    game.press(keys, shown)
+    game.suspend_after("")
+    expect_refusal("", in_use)
+    expect kept("a").mountain.plots == App.new(1).mountain.plots
+    expect kept("a").mountain.moves_left == 2
+    game.bring_back(shown)
+    game.press(answer, news)
+  })
+}
+
+test "Ctrl-Z at the question of --new saves nothing" with scenarios {
+  on_machine(scene: () => {
+    keep_seed_1("a", 2030)
+    before = contents("a")
+    asking = start("--game a --new", "Give up that forest?")
+    asking.suspend_after("")
+    expect contents("a") == before
+    asking.bring_back("Give up that forest?")
+    asking.process.type_text("n")
+    expect asking.process.wait_for_exit(1s) == 0 and contents("a") == before
   })
 }
 
