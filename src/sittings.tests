@@ -538,6 +538,88 @@ test "Ctrl-Z at the question of --new saves nothing" with scenarios {
   })
 }
 
+table Change | key: Str {
+  walk       | "h"
+  plant      | "p"
+  take_back  | "u"
+  season     | "s"
+  year       | " "
+}
+
+fn App.make(edit self, change: Change) {
+  match change {
+    :walk => @move_cursor(-1, 0)
+    :plant => @plant()
+    :take_back => @take_back()
+    :season => @turn_season()
+    :year => @pass_years(1)
+  }
+}
+
+// A pause before a key, in tenths of a second. The longest outlasts the disk's rest.
+type Pause = Int where 0 <= it <= 7
+
+test "at each Ctrl-Z, the file has all that was played, however the keys were timed" (
+  turns: List<(Pause, Change, Bool)>,
+) with scenarios {
+  set_time_limit(120s)
+  on_machine(scene: () => {
+    game = begin("--seed 1 --game a")
+    var played = App.new(1)
+    for (pause, change, suspends) in turns.first_items(8) {
+      scenarios.wait(100ms * pause)
+      played.make(change)
+      if suspends {
+        game.suspend_after(change.key)
+        expect contents("a") == played.snapshot().encode()
+        game.process.signal(:cont)
+        scenarios.wait(10ms)
+      } else {
+        game.process.type_text(change.key)
+      }
+    }
+  })
+}
+
+type WayOut = suspend | quit | interrupt | terminate | hang_up
+
+fn Sitting.leave(self, way: WayOut) {
+  match way {
+    :suspend => return @suspend_after("")
+    :quit => @process.type_text("qy")
+    :interrupt => @process.type_text("\x03")
+    :terminate => @process.signal(:term)
+    :hang_up => @process.signal(:hup)
+  }
+
+  expect @process.wait_for_exit(1m) is not none
+}
+
+type Mishap = nothing | slow_disk | full_disk | disk_was_full | file_removed
+
+test "however I leave, the file has what I played, or the game says why not" with scenarios {
+  set_time_limit(120s)
+  (way, mishap) = (each(WayOut.all), each(Mishap.all))
+  on_machine(scene: () => {
+    game = begin("--seed 1 --game a")
+    if mishap is :slow_disk { scenarios.set_disk_fault(:slow(1s)) }
+    if mishap is :full_disk | :disk_was_full { scenarios.set_disk_fault(:full) }
+    game.press("s ", "Year 2001")
+    game.process.type_text(" ")
+    scenarios.wait(if mishap is :file_removed { 2s } else { 10ms })
+    if mishap is :disk_was_full { scenarios.set_disk_fault(:ok) }
+    if mishap is :file_removed { scenarios.remove_file("a") }
+
+    game.leave(way)
+    expect kept("a").mountain.year == if mishap is :full_disk { 2000 } else { 2002 }
+    if way is :suspend { game.bring_back("Year 2002") }
+    said = if way is :suspend { game.screen() } else { game.process.stderr() }
+    for words in ["forest isn't saved", "the disk is full"] {
+      expect said.contains(words) == (mishap is :full_disk)
+    }
+  })
+}
+
 test "whatever fails during play, the file is a game that was really had" with scenarios {
   set_time_limit(120s)
   on_machine(scene: () => {
