@@ -47,6 +47,7 @@ None.
 - A new game is kept from the moment that it opens. With no terminal, no file is made.
 - A move of the cursor or a change of season is saved like any other change.
 - Until a save that's under way has ended, the question at `q` says that it's saving, and not that the forest is saved.
+- Ctrl-Z waits for its save, however slow the disk is. A stop that's sent by `kill` doesn't wait for one.
 - Only `q` prints where the game was saved. Ctrl-C and signals give the reason on standard error if the last save failed, and keep their exit codes.
 - If the file is removed during play, the next save makes it again. If something else is put in its place, that's left alone, and the forest isn't saved until it's moved away.
 - A game whose file couldn't be made yet doesn't keep a second copy from starting. Whichever saves first has the file.

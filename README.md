@@ -41,6 +41,8 @@ The game saves itself, and the same command brings you back to it.
 
 If a save fails, play goes on and it keeps trying. The top line of the screen says why, until a save works. Quitting unsaved gives the reason on standard error and exits 1. Ctrl-C and signals keep their own exit codes.
 
+**Suspending.** Ctrl-Z saves the game before the shell's prompt returns. If that fails, it still suspends, and has the warning after `fg`. A suspended game keeps other copies out, and `fg` brings back any lifted rock or open question.
+
 **Continuing.** Everything is as you left it, down to the cursor, the season, the weather to come and the work that you can take back. The years are stopped, a lifted rock is in its old place, and an unanswered question counts as no. Neither costs a move.
 
 **Beginning again.** If a game is kept, `--new` asks whether to give it up, and names its year. `y` replaces it. `n` or Esc exits 0, and leaves the file untouched.

@@ -37,7 +37,7 @@ fn file_for(options: Options) -> GameFile {
 
 fn play(edit app: App, edit file: GameFile) -> ui.Ending {
   options = ui.Options { redraw_on: autosave.status_changed }
-  with Autosave = autosave.Inbox.new() {
+  with Autosave = autosave.Inbox.new(), ScreenIo = autosave.SaveBeforeSuspending {} {
     tasks.cancel_when_with(
       edit file,
       () => ui.run(edit app, options, (edit draft, edit provider) => with ui.View = edit provider {

@@ -538,6 +538,25 @@ test "Ctrl-Z at the question of --new saves nothing" with scenarios {
   })
 }
 
+test "Ctrl-Z straight after a yes to --new saves the new game" with scenarios {
+  on_machine(scene: () => {
+    keep_seed_1("a", 2030)
+    start("--game a --seed 2 --new", "Give up that forest?").suspend_after("y")
+    expect contents("a") == App.new(2).snapshot().encode()
+  })
+}
+
+test "a signal ends a game whose Ctrl-Z is waiting for the disk" with scenarios {
+  on_machine(scene: () => {
+    game = begin("--seed 1 --game a")
+    scenarios.set_disk_fault(:slow(500ms))
+    game.process.type_text(" \x1a")
+    scenarios.wait(100ms)
+    game.process.signal(:term)
+    expect game.process.wait_for_exit(4s) == 143 and kept("a").mountain.year == 2001
+  })
+}
+
 table Change | key: Str {
   walk       | "h"
   plant      | "p"

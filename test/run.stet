@@ -11,16 +11,20 @@ type Sitting { child: exec.Child, screen: tui.Pane }
 
 fn start(seed: Int) -> Sitting {
   program = Env.get("PROGRAM") else panic("PROGRAM isn't set")
+  start_on_terminal("{program} --seed {seed} --game game-{seed}")
+}
+
+fn start_on_terminal(command: exec.Command) -> Sitting {
   options = exec.Start {
     input: :terminal,
     output: :terminal,
+    error: :terminal,
     rows: 24,
     columns: 80,
     input_permit: exec.any_input(),
   }
 
-  :started(child) =
-    exec.start("{program} --seed {seed} --game game-{seed}", options) else panic("it didn't start")
+  :started(child) = exec.start(command, options) else panic("it didn't start")
   Sitting { child, screen: tui.Pane.new(80, 24, 0) }
 }
 
@@ -107,9 +111,22 @@ fn take_back_after_leaving() {
   again.quit()
 }
 
+// Only a shell's job can be suspended. The copy is made while it is.
+fn suspend_from_a_shell() {
+  var shell = start_on_terminal("sh -i")
+  shell.press(`"$PROGRAM" --seed 1 --game a` + "\r", "Raising the Tree Line")
+  shell.press("\rd", "Year 2010")
+  shell.press("d?\x1a", "Stopped")
+  shell.press(`"$PROGRAM" --game a` + "\r", "another running copy")
+  shell.press(`cp a b; "$PROGRAM" --game b; fg; exit` + "\r", "Welcome back to 2020.")
+  shell.press("qy", "Raising the Tree Line")
+  shell.quit()
+}
+
 fn main() {
   play_a_long_game()
   close_the_terminal()
   kill_an_old_game()
   take_back_after_leaving()
+  suspend_from_a_shell()
 }
