@@ -609,12 +609,39 @@ test "running years wait for a carried rock, and for a look at some rings" {
   expect game.wait(1s).contains("Year 2004")
 }
 
-test "running years wait for the answer to a felling, and then go on" {
+test "running years wait for the answer to a felling, and go on after a no" {
   var game = Game.new()
   _ = game.walk_to(at(1, 3020))
   _ = game.press("rx")
   expect game.wait(1s).contains("Year 2000")
-  _ = game.press(each("y", "n", "\x1b"))
+  _ = game.press(each("n", "\x1b"))
+  expect game.wait(1s).contains("Year 2004")
+}
+
+test "a felling stops the years, so that it can be taken back" {
+  var game = Game.new()
+  _ = game.press_at(at(1, 3020), "rx")
+  expect game.wait(each(0s, 1s)).contains("Year 2000")
+  _ = game.press("y")
+  felled = game.wait(2s)
+  expect felled.contains("Year 2000") and advice_line(felled) == "You fell the tree."
+  expect felled.contains("Stump, 69 rings") and felled.contains("r run")
+
+  standing = game.press("u")
+  expect advice_line(standing) == "The tree stands again."
+  expect standing.contains("Tall tree, 2.12 m, 69 rings") and standing.contains("Moves ●●")
+  expect game.wait(2s).contains("Year 2000")
+}
+
+test "the years run on after a refusal, a planting or a move of a rock" {
+  var game = Game.new()
+  (spot, keys, news) = each(
+    (at(1, 3000), "xy", "There's no living tree here."),
+    (at(1, 3000), "p", "You plant a seed."),
+    (at(2, 3120), "mlm", "You set the rock down."),
+  )
+
+  expect advice_line(game.press_at(spot, "r{keys}")) == news
   expect game.wait(1s).contains("Year 2004")
 }
 
