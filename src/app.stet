@@ -35,6 +35,11 @@ pub type App {
     mountain.keeps_living_trees((old @mountain).plots, @mountain.plots)
   }
   claim every method except [ask_to_fell] { @screen is not :felling or old @screen is :felling }
+  // Work that takes a living tree leaves the years stopped, and only the player starts them.
+  claim every method except [take_back, pass_years] {
+    not @is_running or mountain.keeps_living_trees((old @mountain).plots, @mountain.plots)
+  }
+  claim every method except [start_or_stop] { not @is_running or old @is_running }
   // A lifted rock is still on the mountain, and there's a move left for it.
   claim if @lifted is some(from) {
     @mountain.plot(from).cover is :rock and @mountain.moves_left > 0

@@ -797,6 +797,32 @@ test "only a yes takes a living tree, and a year never has more than two moves" 
   }
 }
 
+type Turn = work(Work) | fell_nearby | start_or_stop | take_back | wait
+
+test "after a felling, no year passes until I pass one or start the years" (turns: List<Turn>) {
+  set_time_limit(120s)
+  var game = Game.new(), felled_in: Size? = none
+  _ = game.press_at(at(1, 3020), "sr")
+  for turn in turns.first_items(20) + [Turn.wait] {
+    keys = match turn {
+      :work(work) => work.keys
+      :fell_nearby => "jxy"
+      :start_or_stop => "r"
+      :take_back => "u"
+      :wait => ""
+    }
+
+    for key in keys.chars {
+      if game.app.screen is :felling and key == 'y' { felled_in = game.app.mountain.year }
+      if game.app.screen is :slope and key is ' ' | 'r' { felled_in = none }
+      _ = game.press("{key}")
+    }
+
+    if turn is :wait { _ = game.wait(running_year) }
+    expect felled_in is none or felled_in == game.app.mountain.year
+  }
+}
+
 test "leaving and coming back between any keys changes nothing" (seed: Int, work: List<Work>) {
   set_time_limit(120s)
   var stayed = Game.new(seed: seed), left = Game.new(seed: seed)
