@@ -17,6 +17,7 @@ None.
 11. Work that I take back leaves no trace. The years that follow are the same as if I had never done it.
 12. `u` never changes a year that has passed, and never gives back more than I spent.
 13. When I quit or suspend, what I played is in the game's file, however I reached it, unless the game tells me why not.
+14. A felling only becomes final when I pass a year, or start the years, after it.
 
 ## Other rules
 - A year is a winter and then a summer. Play begins in 2000, with a forest at the foot that has really been grown since 1910.
@@ -43,7 +44,7 @@ None.
 - An open summit spot is marked `^` only while it has no soil. On a dead tree or a stump, the line of advice says how a seed would fare.
 - After years pass, the news is the first of these that happened: a win, soil at a new height, a tree line that rose, fell or was lost, or else the last year's weather. A felling that lowers or loses the tree line says so too.
 - Trying to plant or to fell puts a lifted rock back. Years that you pass while one is lifted have it in its old place.
-- Running years wait while a rock is lifted, a question is asked or another screen is open, and stop when the soil reaches a new height or the summit is won.
+- Running years wait while a rock is lifted, a question is asked or another screen is open, and stop when a tree is felled, the soil reaches a new height or the summit is won.
 - A new game is kept from the moment that it opens. With no terminal, no file is made.
 - A move of the cursor or a change of season is saved like any other change.
 - Until a save that's under way has ended, the question at `q` says that it's saving, and not that the forest is saved.

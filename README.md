@@ -30,7 +30,7 @@ The map shows the whole mountain from above, with the snow of a usual winter. Th
 - Seeds need soil. A tree makes some uphill of itself when it's 30 years old, and more when it's 70.
 - In the open, trees stay mats and flags. A ribbon of them across the slope calms the wind for those above, but its drift buries the nearest ground.
 - If a tree buries ground that you need, fell it. Its stump (`┴`) catches no snow and calms no wind, and keeps its rings until it rots.
-- Work that you take back leaves no trace, and you have its seed or its move again. It's final once its year has passed, and there's no redo. While a rock is lifted, `u` only leaves it where it was.
+- Work that you take back leaves no trace, and you have its seed or its move again. It's final once its year has passed, and there's no redo. A felling stops the years if they're running, and `u` doesn't start them again. While a rock is lifted, `u` only leaves it where it was.
 
 ## Keeping your forest
 The game saves itself, and the same command brings you back to it.

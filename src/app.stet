@@ -248,6 +248,7 @@ pub fn App.fell(edit self) {
     return
   }
 
+  @is_running = false
   @report_work("You fell the tree.", trees_before)
 }
 
