@@ -16,11 +16,13 @@ fn on_machine(settings: [Str] = [], scene: fn()) {
 // One run of the program, on a terminal of its own.
 data Sitting { process: HostProcess }
 
-fn Sitting.screen(self) -> Text {
+fn Sitting.frame(self) -> tui.Frame {
   var pane = tui.Pane.new(80, 24, 0)
   _ = pane.push(@process.terminal_output().bytes)
-  pane.frame(0).text()
+  pane.frame(0)
 }
+
+fn Sitting.screen(self) -> Text { @frame().text() }
 
 fn Sitting.year(self) -> Int {
   @screen()[5..9].to_int() else panic("the header has no year")
@@ -202,6 +204,17 @@ test "with no --game, each seed has its own file in the state folder" with scena
     _ = resume("--seed 1", 2010)
     _ = begin("--seed {seed} --game b")
     expect contents("b") == first_year
+  })
+}
+
+test "bare soil's mark shows without full color, on the map and in its key" with scenarios {
+  on_machine([each("TERM=xterm-256color", "TERM=xterm")], () => {
+    rows = begin("--seed 1 --game a").frame().runs().last_items(10)
+    (in_key, on_map) =
+      (rows[0].last_where(run => run.text == "_"), rows[1].last_where(run => run.text == "_"))
+    for mark in [in_key, on_map] {
+      expect mark is some(run) and run.style.color != run.style.background
+    }
   })
 }
 
