@@ -1,3 +1,4 @@
+import colors { ColorSupport }
 import extra/term_ui as ui
 import ./app { App }
 import ./forester { left_alone, outlook_once_planted }
@@ -51,4 +52,63 @@ fn expect_true_colors(mountain: Mountain) {
     outlook = outlook_once_planted(mountain, spot) else continue
     expect shown == ground(true, outlook).background
   }
+}
+
+const palettes: [ColorSupport] = [:true_color, :ansi256, :ansi16]
+
+// Returns what a terminal shows of the frame, once its colors are rounded to those that it has.
+fn on_terminal(frame: Frame, palette: ColorSupport) -> List<tui.Run> {
+  var display = tui.Display.new(tui.Modes { palette }), pane = tui.Pane.new(80, 24, 0)
+  _ = pane.push(display.draw(frame).bytes)
+  pane.frame(0).runs().join([])
+}
+
+// Many terminals draw a bold mark in one of the first eight colors in the brighter twin of that.
+fn can_vanish(style: Style) -> Bool {
+  first_eight: [Color] = [:black, :red, :green, :yellow, :blue, :magenta, :cyan, :white]
+  twin = first_eight.find(style.color).map(index => Color.numbered(u8(index + 8)))
+  style.background is not :usual
+    and (style.color == style.background or (style.bold and twin == style.background))
+}
+
+fn mountain_with_every_form() -> Mountain {
+  var mountain = forester.play(1, 101, working_years: 10)
+  mountain.fell(forester.living_trees(mountain)[0])
+  for form in Form.all {
+    expect mountain.plots.any(plot => plot.cover is :tree(tree) and tree.form() == form)
+  }
+
+  mountain
+}
+
+test "every mark on the map and in its key shows, on any ground and in any palette" {
+  mountain = mountain_with_every_form()
+  var hidden = Set<Text>()
+  for palette in palettes {
+    for outlook in Prospect.all {
+      var frame = Frame.new((least_width, spots.lanes))
+      outlooks = List.filled(spots.spot_count, outlook)
+      draw(edit frame, mountain, outlooks, Spot { step: summit, lane: 0 })
+      for run in on_terminal(frame, palette).filter(run => can_vanish(run.style)) {
+        for glyph in run.text.replace(" ", "").chars {
+          hidden.add("{glyph} on {run.style.background} in {palette}")
+        }
+      }
+    }
+  }
+
+  expect hidden.keys() == []
+}
+
+test "bare soil differs from green ground and from scree, in any palette" {
+  (palette, other) = (
+    each(palettes),
+    each((true, Prospect.sheltered), (false, Prospect.exposed), (false, Prospect.sheltered)),
+  )
+  var frame = Frame.new((2, 1))
+  for column, (has_soil, outlook) in [(true, Prospect.exposed), other] {
+    frame.put(column, 0, "x", Style { background: ground(has_soil, outlook).background })
+  }
+
+  expect on_terminal(frame, palette).count(run => run.text == "x") == 2
 }
