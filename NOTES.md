@@ -41,6 +41,7 @@ None.
 - Soil is never lost.
 - The map and the picture show a usual year with everything standing as it does now. Real years vary around that.
 - A free spot's color is for a seed planted there now, so it leaves out the snow that a dead tree holds at its own foot.
+- No mark on the map or in its key has its cell's color, in full color, 256 colors or 16. So trees and rocks aren't bold in 16, where that would brighten them.
 - An open summit spot is marked `^` only while it has no soil. On a dead tree or a stump, the line of advice says how a seed would fare.
 - After years pass, the news is the first of these that happened: a win, soil at a new height, a tree line that rose, fell or was lost, or else the last year's weather. A felling that lowers or loses the tree line says so too.
 - Trying to plant or to fell puts a lifted rock back. Years that you pass while one is lifted have it in its old place.

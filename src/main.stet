@@ -37,13 +37,14 @@ fn file_for(options: Options) -> GameFile {
 
 fn play(edit app: App, edit file: GameFile) -> ui.Ending {
   options = ui.Options { redraw_on: autosave.status_changed }
+  palette = ScreenIo.palette()
   with Autosave = autosave.Inbox.new(), ScreenIo = autosave.SaveBeforeSuspending {} {
     tasks.cancel_when_with(
       edit file,
       () => ui.run(edit app, options, (edit draft, edit provider) => with ui.View = edit provider {
         // The view runs again after any change that it makes, so each is offered before it's shown.
         Autosave.offer(draft)
-        view.show(edit draft, Autosave.status())
+        view.show(edit draft, Autosave.status(), palette)
       }),
       autosave.run,
     )

@@ -1,4 +1,5 @@
 // The whole mountain from above, with a cell for each spot, and a key to it.
+import colors { ColorSupport }
 import extra/tui { Color, Frame, Style }
 import ./mountain { Mountain, Plot }
 import ./prospects { Prospect }
@@ -27,7 +28,7 @@ const rock_mark = Mark { glyph: "●", color: :rgb(30, 28, 36) }
 fn ground(has_soil: Bool, outlook: Prospect) -> Ground {
   match outlook {
     :exposed if has_soil => Ground {
-      mark: Mark { glyph: "_", color: :rgb(120, 92, 58) },
+      mark: Mark { glyph: "_", color: :rgb(70, 52, 34) },
       background: :rgb(142, 112, 74),
     }
     :exposed => Ground {
@@ -56,7 +57,15 @@ fn ground(has_soil: Bool, outlook: Prospect) -> Ground {
 const cursor_style = Style { color: :rgb(255, 200, 40), background: :rgb(0, 0, 0), reverse: true }
 
 // `outlooks` has each spot's prospect.
-pub fn draw(edit frame: Frame, mountain: Mountain, outlooks: [Prospect], cursor: Spot) {
+pub fn draw(
+  edit frame: Frame,
+  mountain: Mountain,
+  outlooks: [Prospect],
+  cursor: Spot,
+  palette: ColorSupport,
+) {
+  // With 16 colors, many terminals brighten what's bold, which can give it its ground's color.
+  can_be_bold = palette is not :ansi16
   cell_width = max((frame.columns - key_width) / steps, 1)
   left = max((frame.columns - key_width - steps * cell_width) / 2, 0)
   for index, plot in mountain.plots {
@@ -69,7 +78,12 @@ pub fn draw(edit frame: Frame, mountain: Mountain, outlooks: [Prospect], cursor:
     } else {
       is_summit_scree = spot.step >= summit and not plot.has_soil
       mark = cover else if is_summit_scree { summit_mark } else { under.mark }
-      style = Style { color: mark.color, background: under.background, bold: cover is not none }
+      style = Style {
+        color: mark.color,
+        background: under.background,
+        bold: can_be_bold and cover is not none,
+      }
+
       frame.put(column, spot.lane, mark.glyph + " ".repeat(cell_width - 1), style)
     }
   }

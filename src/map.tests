@@ -88,7 +88,7 @@ test "every mark on the map and in its key shows, on any ground and in any palet
     for outlook in Prospect.all {
       var frame = Frame.new((least_width, spots.lanes))
       outlooks = List.filled(spots.spot_count, outlook)
-      draw(edit frame, mountain, outlooks, Spot { step: summit, lane: 0 })
+      draw(edit frame, mountain, outlooks, Spot { step: summit, lane: 0 }, palette)
       for run in on_terminal(frame, palette).filter(run => can_vanish(run.style)) {
         for glyph in run.text.replace(" ", "").chars {
           hidden.add("{glyph} on {run.style.background} in {palette}")

@@ -218,6 +218,16 @@ test "bare soil's mark shows without full color, on the map and in its key" with
   })
 }
 
+test "trees and rocks are bold, except in 16 colors" with scenarios {
+  (setting, is_bold) = each(("TERM=xterm-256color", true), ("TERM=xterm", false))
+  on_machine([setting], () => {
+    runs = begin("--seed 1 --game a").frame().runs().last_items(10)[0]
+    for mark in ["▲", "●"] {
+      expect runs.first_where(run => run.text.contains(mark))?.style.bold == is_bold
+    }
+  })
+}
+
 const state_setting = "XDG_STATE_HOME=/state"
 
 fn on_disk<T: Owned>(work: fn() -> T fails io.Error) -> T {

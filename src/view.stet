@@ -1,4 +1,5 @@
 // What the screen shows, and what each key does.
+import colors { ColorSupport }
 import extra/term_ui as ui
 import extra/tui { Run, Style }
 import ./app { App }
@@ -24,24 +25,27 @@ const accent = Style { color: :yellow, bold: true }
 const warning = Style { color: :red, bold: true }
 
 // This runs again after every key or timer, so the state only changes inside a handler.
-pub fn show(edit app: App, status: Status) {
+pub fn show(edit app: App, status: Status, palette: ColorSupport = :true_color) {
   ui.with_size((columns, rows) => {
     if status is :failed(trouble) { ui.label(not_saved(trouble), style: warning) }
-    if columns >= map.least_width and rows >= least_rows { return show_screen(edit app, status) }
+    if columns >= map.least_width and rows >= least_rows {
+      return show_screen(edit app, status, palette)
+    }
+
     ui.text("The mountain needs a terminal of {map.least_width} by {least_rows}. Ctrl-C quits.")
   })
 }
 
 fn not_saved(trouble: Trouble) -> Text { "The forest isn't saved: {trouble.reason()}." }
 
-fn show_screen(edit app: App, status: Status) {
+fn show_screen(edit app: App, status: Status, palette: ColorSupport) {
   match app.screen {
     :help => {
       help.show(app.mountain.seed, has_warning: status is :failed(_))
       handle_help_keys(edit app)
     }
     :slope => {
-      show_slope(app)
+      show_slope(app, palette)
       handle_slope_keys(edit app)
 
       // Time waits while a rock is being carried.
@@ -54,11 +58,11 @@ fn show_screen(edit app: App, status: Status) {
       handle_ring_keys(edit app)
     }
     :felling => {
-      show_slope(app)
+      show_slope(app, palette)
       felling_dialog(edit app)
     }
     :quitting => {
-      show_slope(app)
+      show_slope(app, palette)
       quit_dialog(edit app, status)
     }
   }
@@ -107,15 +111,15 @@ pub fn give_up_dialog(edit is_yes: Bool, year: Size) {
 }
 
 // A lifted rock is drawn under the cursor, with the drift that it would make there.
-fn show_slope(app: App) {
+fn show_slope(app: App, palette: ColorSupport) {
   if app.preview() is some(moved) {
-    show_mountain(app, moved)
+    show_mountain(app, moved, palette)
   } else {
-    show_mountain(app, app.mountain)
+    show_mountain(app, app.mountain, palette)
   }
 }
 
-fn show_mountain(app: App, shown: Mountain) {
+fn show_mountain(app: App, shown: Mountain, palette: ColorSupport) {
   // The timer's only job is to keep the snow blowing.
   if app.season is :winter { _ = ui.every("wind", wind_frame) }
   time = ui.elapsed()
@@ -125,7 +129,7 @@ fn show_mountain(app: App, shown: Mountain) {
   ui.canvas((edit frame) => profile.draw(edit frame, shown, sites, app.cursor, app.season, time))
   ui.canvas(
     height: :fixed(lanes),
-    (edit frame) => map.draw(edit frame, shown, outlooks, app.cursor),
+    (edit frame) => map.draw(edit frame, shown, outlooks, app.cursor, palette),
   )
   ui.label(describe_spot(app.cursor.step, shown.plot(app.cursor), sites[app.cursor.index()]))
   ui.label(
