@@ -392,6 +392,29 @@ test "a file that can't be read is refused" with scenarios {
   })
 }
 
+test "a start whose input isn't the keyboard keeps no game" with scenarios {
+  on_machine([state_setting], () => {
+    input = each("", "d\n")
+    for arguments in ["--game a", ""] {
+      failed = start_command(arguments, piped_input: input.bytes, has_terminal: true)
+      expect failed.wait_for_exit(1s) == 1 and failed.stderr().contains("can't use the terminal")
+    }
+
+    expect read_file_bytes("a") is none and not on_disk(() => io.exists("/state"))
+    _ = begin("--game a --seed 7")
+  })
+}
+
+test "a start that can't use the terminal leaves a kept game untouched" with scenarios {
+  on_machine(scene: () => {
+    keep_seed_1("a", 2030)
+    before = contents("a")
+    failed =
+      start_command(each("--game a", "--game a --new"), piped_input: "yd".bytes, has_terminal: true)
+    expect failed.wait_for_exit(1s) == 1 and contents("a") == before
+  })
+}
+
 const in_use = "another running copy is playing that game"
 
 test "a game that's being played is refused, until that copy is killed" with scenarios {
