@@ -26,6 +26,10 @@ Options is cli.Cli { seed as "--seed N", game as "--game FILE" }
 // How long the program has to finish after a signal such as SIGTERM.
 const time_to_stop = 5s
 
+// A start that can't take over the terminal saves nothing.
+claim before GameFile.save(_, _) inside terminal.full_screen { true }
+claim never uses files except [GameFile.open, GameFile.save]
+
 fn file_for(options: Options) -> GameFile {
   if options.game is some(given) { return GameFile.new(given.path()) }
   folder = settings.path("XDG_STATE_HOME/treeline")
