@@ -1,7 +1,7 @@
 # Notes
 
 ## Open questions
-None.
+- Has a game opened if the terminal is too small, so that it only asks for a larger one? For now it has, and is kept, since it plays as soon as the terminal grows.
 
 ## Rules that must always hold
 1. Every tree, felled or not, has exactly one ring for each year that it has lived, even a year with no growth, and a ring never changes afterward.
@@ -18,6 +18,7 @@ None.
 12. `u` never changes a year that has passed, and never gives back more than I spent.
 13. When I quit or suspend, what I played is in the game's file, however I reached it, unless the game tells me why not.
 14. A felling only becomes final when I pass a year, or start the years, after it.
+15. A game that never opened is never kept.
 
 ## Other rules
 - A year is a winter and then a summer. Play begins in 2000, with a forest at the foot that has really been grown since 1910.
@@ -46,7 +47,7 @@ None.
 - After years pass, the news is the first of these that happened: a win, soil at a new height, a tree line that rose, fell or was lost, or else the last year's weather. A felling that lowers or loses the tree line says so too.
 - Trying to plant or to fell puts a lifted rock back. Years that you pass while one is lifted have it in its old place.
 - Running years wait while a rock is lifted, a question is asked or another screen is open, and stop when a tree is felled, the soil reaches a new height or the summit is won.
-- A new game is kept from the moment that it opens. With no terminal, no file is made.
+- A new game is kept from the moment that it opens, which is when it has taken over the terminal. A start that can't do that exits 1, and makes no file or folder.
 - A move of the cursor or a change of season is saved like any other change.
 - Until a save that's under way has ended, the question at `q` says that it's saving, and not that the forest is saved.
 - Ctrl-Z waits for its save, however slow the disk is. A stop that's sent by `kill` doesn't wait for one.

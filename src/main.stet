@@ -70,15 +70,26 @@ fn ask_to_give_up(year: Size) -> (ui.Ending, Bool) {
   (ending, is_yes)
 }
 
-type Outcome = untouched | saved | unsaved(Trouble)
+type Outcome = untouched | refused(Trouble) | saved | unsaved(Trouble)
 
 // `replaced_year` is that of a kept game whose place this one would take.
-fn hold_sitting(edit app: App, edit file: GameFile, replaced_year: Size?) -> (ui.Ending, Outcome) {
+fn hold_sitting(
+  edit app: App,
+  edit file: GameFile,
+  has_file: Bool,
+  replaced_year: Size?,
+) -> (ui.Ending, Outcome) {
   // Nothing is saved over a kept game without a yes.
   claim before GameFile.save(_, _) { replaced_year is none or ask_to_give_up returned (_, true) }
 
   if replaced_year is some(year) and ask_to_give_up(year) is (ending, false) {
     return (ending, :untouched)
+  }
+
+  // Only a file can be locked, so a first game makes its own before anything is drawn. If the disk
+  // won't have it, play goes on.
+  if not has_file and autosave.save(edit file, app.snapshot().encode()) is some(trouble) {
+    if trouble is not :disk(_) { return (:quit, :refused(trouble)) }
   }
 
   ending = play(edit app, edit file)
@@ -88,14 +99,15 @@ fn hold_sitting(edit app: App, edit file: GameFile, replaced_year: Size?) -> (ui
 
 // Takes over the terminal for a sitting, puts it back, and returns the exit code. The last save
 // comes before that, while a signal can't cut it short.
-fn run_on_screen(edit app: App, edit file: GameFile, replaced_year: Size?) -> u8 {
+fn run_on_screen(edit app: App, edit file: GameFile, has_file: Bool, replaced_year: Size?) -> u8 {
   ((ending, outcome), received) = terminal.full_screen(time_to_stop, screen => {
-    with ScreenIo = screen.io() { hold_sitting(edit app, edit file, replaced_year) }
+    with ScreenIo = screen.io() { hold_sitting(edit app, edit file, has_file, replaced_year) }
   })
 
   // If a signal stopped the program, it exits by that signal once main has returned.
   if received is some(signal) { Signals.exit_with_signal(signal) }
 
+  if outcome is :refused(trouble) { return refuse(file, trouble.reason()) }
   name = file.path.display()
   if outcome is :unsaved(trouble) {
     complain("the forest isn't saved in {name}: {trouble.reason()}")
@@ -131,15 +143,7 @@ fn main() -> u8 {
     return refuse(file, "the kept game has seed {app.mountain.seed}")
   }
 
-  // Only a file can be locked, so a first game makes its own before anything is drawn. If the disk
-  // won't have it, play goes on.
-  if not has_file and Terminal.is_terminal(:output) {
-    file.save(app.snapshot().encode()) catch trouble {
-      if trouble is not :disk(_) { return refuse(file, trouble.reason()) }
-    }
-  }
-
-  run_on_screen(edit app, edit file, replaced_year) catch e {
+  run_on_screen(edit app, edit file, has_file, replaced_year) catch e {
     io.report(1, "treeline: can't use the terminal: {e}")
   }
 }
