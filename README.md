@@ -35,7 +35,7 @@ The map shows the whole mountain from above, with the snow of a usual winter. Th
 ## Keeping your forest
 The game saves itself, and the same command brings you back to it.
 
-**Where.** Each game is one file, which `--game FILE` names. Otherwise it's in the folder `treeline` under `XDG_STATE_HOME`, or under `~/.local/state` if that isn't set, and missing folders there are made. It's called `game`, or `seed-N` with `--seed N`. With no such file, a new game begins. A copy of the file continues anywhere, and in later versions. The help gives the mountain's seed, even a random one.
+**Where.** Each game is one file, which `--game FILE` names. Otherwise it's in the folder `treeline` under `XDG_STATE_HOME`, or under `~/.local/state` if that isn't set, and missing folders there are made. It's called `game`, or `seed-N` with `--seed N`. With no such file, a new game begins. If the name is a link, the game is kept where that leads, but a link in the `treeline` folder can't lead out of it. A copy of the file continues anywhere, and in later versions. The help gives the mountain's seed, even a random one.
 
 **Saving.** The game is saved within two seconds of any change, even while the years run, and when it ends by `q`, Ctrl-C, SIGTERM or a closed terminal. `q` says whether the forest is saved, and quitting prints the year and the file. A kill in the middle of a save leaves a whole game, and perhaps a hidden draft beside it, which the next save removes.
 
@@ -72,6 +72,7 @@ If a save fails, play goes on and it keeps trying. The top line of the screen sa
 **Your work**
 - You get three seeds and two moves a year, and rocks and fellings share the moves. A seed is accepted whenever you have one and the spot is free soil. With a move left, a rock can go to any free spot, and any living tree can be felled. Each uses up exactly one seed or move and changes no other spot's tree, rock or soil, and a refusal changes nothing on the mountain. Nor does looking around, lifting a rock and putting it back, or calling off a felling.
 - Once the mountain is made, no rock appears or vanishes. Your work can change a living tree's snow, but only a felling that you confirm harms it directly. That takes the tree at the cursor, and leaves a stump, or open ground if it had no ring.
+- A felling leaves the years stopped, and no other work, taking back or looking around starts them again. That `r` is the only key that does, and that no year passes by itself while they're stopped, are only tested.
 - Taking back a planting, a move of a rock or a felling leaves the whole mountain exactly as it was before, with the same seeds, moves, weather to come and earlier work to take back. That's proved for `u` straight after the work. It's only tested if you first walk away, take back later work, or leave and come back.
 - With no work to take back, or with a rock lifted, `u` changes nothing on the mountain. The only living tree that it can ever remove is the seed that it takes back.
 - Once a year has passed, none of its work is left to take back. Taking back never changes the year or a ring, the season that you're looking at, or whether the years are running.
@@ -81,6 +82,7 @@ If a save fails, play goes on and it keeps trying. The top line of the screen sa
 - Whatever file opens, every living tree has one ring for each year, and you have at most three seeds and two moves. That's checked as each file is read, and play is proved to keep it so, whatever you take back.
 - A game continues with the same mountain, weather to come, work to take back, cursor, season and year of a win, with the years stopped and no rock or question in hand. Writing those to the file and reading them back is only tested.
 - Once `--new` asks whether to give up a kept game, nothing is saved unless you say yes. Finding that game, leaving it untouched until the question is asked, and which keys mean yes are only tested.
+- A game is only ever saved inside the library's call that takes over the terminal. That this goes no further when the terminal can't be used is only tested.
 
 **Crashes.** In the modules for the seasons, crowns, trees, drifts, weather and mountain, no index, division or sum can fail, and no length, wind or count of days can leave its range. That leaves out the count of years, and the check that the mountain has some soil.
 
@@ -96,8 +98,8 @@ These are only tested:
 - That a win in the middle of a decade is dated to its first year. It's only proved to be dated within that decade.
 - What a bad ring blames. Tests work the year out again without each of the wind, the snow and the cold.
 - The map's advice. Tests compare each free spot's color, and its mark or its line of advice, with what a seed gets when it's really planted there.
-- The keys, the news and all that's drawn. Tests compare the map's cells and the rings' figures with the mountain, the chart's dates with its bars, the lines on a trunk's cut face with its caption, and the side view's rock, snow and soil with the cursor's spot. The side view's trees have only a few examples.
-- When and where the game is saved, the warnings, the refusals, and that only one copy plays a game. Tests run several copies on a simulated machine, with kills, power cuts and a failing disk, and check that the file is a game that was really had. A script closes and kills the built program. A file from the first version, and one with work to take back, are kept for later versions to open.
+- The keys, the news and all that's drawn. Tests compare the map's cells and the rings' figures with the mountain, the chart's dates with its bars, the lines on a trunk's cut face with its caption, and the side view's rock, snow and soil with the cursor's spot. The side view's trees have only a few examples. Each mark is tried on each ground in full color, 256 colors and 16, to see that it shows.
+- When and where the game is saved, the warnings, the refusals, and that only one copy plays a game. Tests run several copies on a simulated machine, with kills, power cuts and a failing disk, and check that the file is a game that was really had. They reach a game by generated chains of links, suspend it between generated keys, and try each way of leaving on a slow or a full disk. A script closes, suspends and kills the built program. A file from the first version, and one with work to take back, are kept for later versions to open.
 - The game's balance. Whole games on generated mountains test that careful play reaches the summit within three centuries, and that five centuries of waiting don't. Thousands of years of waiting sometimes do. One game tests that felling can rescue a summit that a ribbon has buried.
 
 In all other code, which includes moving between spots and drawing, the indexes and sums that the compiler can't prove are checked as the game runs.
