@@ -287,6 +287,8 @@ test "however a game is reached, its own file has the sitting, and no other name
 ) with scenarios {
   set_time_limit(120s)
   on_machine([state_setting], () => {
+    // The game makes no folder for --game.
+    if naming is :given { on_disk(() => io.make_private_folders("/state/treeline")) }
     var name: Text = naming.file, links = Map<Text, Text>()
     for index, spelling in spellings.first_items(4) {
       target = "{spelling.prefix}name-{index}"
