@@ -93,7 +93,7 @@ pub fn save(edit file: GameFile, contents: [u8]) -> Trouble? {
   none
 }
 
-// Ctrl-Z stops the task that saves too, so this holds it up until a new save has worked or failed.
+// Suspending stops the task that saves too, so Ctrl-Z first waits for a new save to work or fail.
 pub data SaveBeforeSuspending {}
 
 pub SaveBeforeSuspending is ScreenIo {
