@@ -1,5 +1,5 @@
 import bytes
-import ./forester
+import ./helpers/forester
 
 test "reaching the summit is announced once, stops the years, and isn't the end" {
   planted = forester.play(1, 180, working_years: 10)

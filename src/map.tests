@@ -1,17 +1,13 @@
 import colors { ColorSupport }
-import extra/term_ui as ui
-import ./app { App }
-import ./forester { left_alone, outlook_once_planted }
-import ./view
+import ./helpers/forester { Seed, left_alone, outlook_once_planted }
+import ./helpers/games { Game }
+import ./helpers/screens { at, map_rows }
 
 // Returns the background of each spot's cell, as the game draws it with the cursor on the summit.
 fn backgrounds(mountain: Mountain) -> List<Color> {
-  var game = App.at(mountain), session = ui.Session.new((80, 24))
-  game.return_to_slope()
-  game.move_cursor(steps, 0)
-  frame =
-    session.render((edit provider) => with ui.View = edit provider { view.show(edit game, :saved) })
-  rows = frame.runs().last_items(spots.lanes + 3).map(runs => {
+  var game = Game.on(mountain)
+  game.go_to(at(1, 3590))
+  rows = map_rows(game.frame().runs()).map(runs => {
     runs.flat_map(run => List.filled(run.text.char_count(), run.style.background))
   })
 
@@ -29,9 +25,6 @@ test "a dead tree's spot isn't green for snow that would go with the tree" {
   expect mountain.plot(spot).cover is :tree(seedling) and seedling.death == :scoured
   expect shown == ground(true, :exposed).background
 }
-
-// Each mountain is played for six centuries, so only a few are tried.
-type Seed = Int where 0 <= it < 16
 
 test "each spot that takes a seed has the color of what that seed would get" (seed: Seed) {
   set_time_limit(120s)

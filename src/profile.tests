@@ -1,24 +1,21 @@
-import extra/term_ui as ui
 import extra/tui { Color }
-import ./app { App }
-import ./forester
-import ./view
+import ./helpers/forester
+import ./helpers/games { Game }
+import ./helpers/screens { lines_under_map }
 import ./weather { usual }
 
 // On a screen this tall, a pixel is 10 cm.
 const screen_rows = 51
-const picture_rows = screen_rows - spots.lanes - 4
+const picture_rows = screen_rows - 1 - spots.lanes - lines_under_map  // One is the header.
 
 // `ground` is the top pixel of the ground, and `above` has the pixels from there up.
 data Column { ground: Color, above: List<Color> }
 
 // Returns what the game draws this many steps uphill of the cursor's marker.
 fn column_at(mountain: Mountain, cursor: Spot, uphill: Int = 0) -> Column {
-  var game = App.at(mountain), session = ui.Session.new((80, screen_rows))
-  game.return_to_slope()
-  game.move_cursor(cursor.step - game.cursor.step, cursor.lane - game.cursor.lane)
-  frame =
-    session.render((edit provider) => with ui.View = edit provider { view.show(edit game, :saved) })
+  var game = Game.on(mountain, (80, screen_rows))
+  game.go_to(cursor)
+  frame = game.frame()
   marker = frame.text().lines().filter_map(line => line.char_list().find('▲'))[0]
 
   camera = Camera.new(Picture.new(80, picture_rows, bedrock), cursor.step)

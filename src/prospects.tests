@@ -1,5 +1,5 @@
 // Whole games, by a forester who follows this advice.
-import ./forester { play }
+import ./helpers/forester { play }
 import ./spots
 
 test "careful play reaches the summit in two or three centuries" {

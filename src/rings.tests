@@ -1,5 +1,5 @@
 import ./crown { Crown }
-import ./forester
+import ./helpers/forester
 import ./seasons { Site }
 import ./tree { Hardship }
 

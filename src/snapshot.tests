@@ -1,6 +1,6 @@
 import random
 import ./app { App }
-import ./forester
+import ./helpers/forester
 
 fn new_game() -> Snapshot { App.new(1).snapshot() }
 

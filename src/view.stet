@@ -17,10 +17,10 @@ import ./tree { Ring, Tree }
 import ./units { altitude, hundredths, meters }
 import ./weather
 
-const least_rows = 22
+pub const least_rows = 22
 const stride = 8
 const wind_frame = 125ms
-const running_year = 250ms
+pub const running_year = 250ms
 const accent = Style { color: :yellow, bold: true }
 const warning = Style { color: :red, bold: true }
 

@@ -1,50 +1,9 @@
-// A Session runs the view with no terminal.
 import system
-import ./forester
+import ./helpers/forester { Seed }
+import ./helpers/games { Game, Input }
+import ./helpers/screens { advice_line, at, glade, keys_to, map_rows, mark_at }
 import ./snapshot
 import ./spots { Spot }
-
-type Game { app: App, session: ui.Session, status: Status = :saved }
-
-// Starts a game, and leaves its opening page.
-fn Game.new(size: (Int, Int) = (80, 24), seed: Int = 1) -> Game {
-  var game = Game { app: App.new(seed), session: ui.Session.new(size) }
-  _ = game.press("\r")
-  game
-}
-
-// Returns the text on the screen after these keys are typed.
-fn Game.press(edit self, keys: Str) -> Text {
-  @session.send_keys(keys)
-  @session
-    .render((edit provider) => with ui.View = edit provider { show(edit @app, @status) })
-    .text()
-}
-
-// Walks to the highest spot whose plot passes the test.
-fn Game.go_to(edit self, is_wanted: fn(Plot) -> Bool) {
-  index = @app.mountain.plots.find_last_where(is_wanted) else panic("there's no such plot")
-  _ = @walk_to(Spot.at(index))
-}
-
-fn Game.walk_to(edit self, spot: Spot) -> Text {
-  @press("HHHHHHHHkkkkkk" + "l".repeat(spot.step) + "j".repeat(spot.lane))
-}
-
-// This is much quicker than walking, which draws the screen for each key.
-fn Game.jump_to(edit self, spot: Spot) {
-  @app.move_cursor(spot.step - @app.cursor.step, spot.lane - @app.cursor.lane)
-}
-
-// Names a spot as a player would, by its row of the map, counted from 1, and its altitude.
-fn at(row: Int, altitude: Int) -> Spot { Spot { step: (altitude - 3000) / 10, lane: row - 1 } }
-
-fn mark_at(screen: Str, spot: Spot) -> Char {
-  screen.lines().last_items(lanes + 3)[spot.lane].char_list()[spot.step]
-}
-
-// This line has the news, or the advice if there's none.
-fn advice_line(screen: Str) -> Text { screen.lines().last_items(2)[0].trim_end() }
 
 test "the screen opens on the old forest" {
   var game = Game.new()
@@ -55,7 +14,7 @@ test "the screen opens on the old forest" {
 
 test "the map's key has every mark, on the smallest screen" {
   var game = Game.new((80, least_rows))
-  rows = game.press("").lines().last_items(lanes + 3).first_items(lanes)
+  rows = map_rows(game.press("").lines())
   key = rows.map(row => row.char_list()[61..].map(glyph => "{glyph}").join(""))
   expect key.map(row => row.trim_end()) == [
     ", seedling _ bare",
@@ -76,6 +35,13 @@ test "the cursor stops at the edges" {
   expect game.app.cursor == Spot { step: 0, lane: 0 }
 }
 
+test "the keys walk to a spot, and show what going straight there does" {
+  spot = each(at(1, 3000), at(1, 3020), glade, at(2, 3120), at(2, 3470), at(7, 3590))
+  var walked = Game.new(), jumped = Game.new()
+  jumped.go_to(spot)
+  expect walked.press(keys_to(spot)) == jumped.press("") and walked.app.cursor == spot
+}
+
 test "the line under the map describes the cursor's spot" {
   var game = Game.new()
   expect game.press("LLLLLLLLkkkkkk").contains("3,590 m: Scree. Snow 0.")
@@ -84,7 +50,7 @@ test "the line under the map describes the cursor's spot" {
 test "it gives the snow, the wind and the thaw of a usual year" {
   var game = Game.new()
   _ = game.press("ddd")
-  game.go_to(plot => plot.has_soil and plot.cover is :open)
+  game.go_to(game.highest(plot => plot.has_soil and plot.cover is :open))
   site = game.app.mountain.sites(weather.usual)[game.app.cursor.index()]
   thawed = site.summer - site.snow / 12
   expect game.press("")
@@ -115,9 +81,8 @@ fn glyph_for(plot: Plot, outlook: Prospect, step: Step) -> Char {
 }
 
 test "each cell of the map shows its own spot" {
-  var game = Game.new()
-  game.app = App.at(forester.play(1, each(0, 100, 200), working_years: 10))
-  rows = game.press("\r").lines().last_items(lanes + 3).map(line => line.char_list())
+  var game = Game.on(forester.play(1, each(0, 100, 200), working_years: 10))
+  rows = map_rows(game.press("").lines()).map(line => line.char_list())
   shown = game.app.mountain
   for index, site in shown.sites(weather.usual) {
     spot = Spot.at(index)
@@ -129,17 +94,15 @@ test "each cell of the map shows its own spot" {
 
 test "the advice on open soil is about what a seed there would get" {
   set_time_limit(120s)
-  var game = Game.new()
 
   // The second has a spot that's only sheltered by the snow that a sprout would catch for itself.
-  game.app = App.at(if each(true, false) { Mountain.new(1) } else { forester.left_alone(4, 2421) })
-  _ = game.press("\r")
+  var game = Game.on(if each(true, false) { Mountain.new(1) } else { forester.left_alone(4, 2421) })
   shown = game.app.mountain
   for index, plot in shown.plots {
     spot = Spot.at(index)
     if plot.cover is not :open { continue }
     outlook = forester.outlook_once_planted(shown, spot) else continue
-    game.jump_to(spot)
+    game.go_to(spot)
     expect game.press("").contains(outlook.advice)
   }
 }
@@ -149,12 +112,14 @@ test "without color, the summit's soil and a dead tree's spot still say where to
   var game = Game.new(seed: 1101)
   expect game.press("d".repeat(290)).contains("Year 4900")
 
-  screen = game.walk_to(at(2, 3470))
+  game.go_to(at(2, 3470))
+  screen = game.press("")
   expect [at(1, 3570), at(1, 3590), at(3, 3570)].map(spot => mark_at(screen, spot))
     == ['·', '_', '~']
   expect screen.contains("Dead tree") and advice_line(screen).contains("would do well")
 
-  buried = game.walk_to(at(1, 3110))
+  game.go_to(at(1, 3110))
+  buried = game.press("")
   expect buried.contains("Dead tree") and advice_line(buried).contains("would have no summer")
 }
 
@@ -166,12 +131,8 @@ table told(outlook: Prospect) -> (Char, Str) {
   :buried    => ('≈', "would have no summer")
 }
 
-// Each mountain is played for centuries, so only a few are tried.
-type Seed = Int where 0 <= it < 16
-
 test "wherever a seed can go, the text alone says what it would get there" (seed: Seed) {
   set_time_limit(120s)
-  var game = Game.new()
 
   // By then the summit has soil, and the ribbons that were planted are dying of old age. Some
   // trees are felled too.
@@ -182,9 +143,9 @@ test "wherever a seed can go, the text alone says what it would get there" (seed
     for spot in [trees[trees.size / 2], trees[trees.size - 1]] { old_forest.fell(spot) }
   }
 
-  game.app = App.at(old_forest)
-  _ = game.press("\r")
-  overview = game.walk_to(at(1, 3000))
+  var game = Game.on(old_forest)
+  game.go_to(at(1, 3000))
+  overview = game.press("")
   shown = game.app.mountain
   for index, plot in shown.plots {
     spot = Spot.at(index)
@@ -192,7 +153,7 @@ test "wherever a seed can go, the text alone says what it would get there" (seed
     if plot.cover is :open {
       expect index == 0 or mark_at(overview, spot) == mark  // The cursor hides the first.
     } else {
-      game.jump_to(spot)
+      game.go_to(spot)
       advice = advice_line(game.press(""))
       expect advice.contains(words) and advice.contains("Enter") and advice.ends_with(".")
     }
@@ -200,9 +161,8 @@ test "wherever a seed can go, the text alone says what it would get there" (seed
 }
 
 test "the header gives the year in which the summit was won" {
-  var game = Game.new()
-  game.app = App.at(forester.play(1, 180, working_years: 10))
-  expect game.press("\r").contains("summit 3,570 m")
+  var game = Game.on(forester.play(1, 180, working_years: 10))
+  expect game.press("").contains("summit 3,570 m")
   for _ in 0..100 {
     if not game.app.mountain.is_summit_forested() { game.app.pass_years(1) }
   }
@@ -231,7 +191,7 @@ test "the news says when the tree line is lost, and when it's back" {
 test "p plants a seed, or says why it can't" {
   var game = Game.new()
   expect game.press("LLp").contains("no soil here")
-  game.go_to(plot => plot.has_soil and plot.is_free())
+  game.go_to(game.highest(plot => plot.has_soil and plot.is_free()))
   screen = game.press("p")
   expect screen.contains("Seedling, 0.08 m, 0 rings") and screen.contains("Seeds ●●○")
   expect game.press("p").contains("living tree in the way")
@@ -239,7 +199,7 @@ test "p plants a seed, or says why it can't" {
 
 test "a lifted rock shows its drift as it goes, and costs a move only when it's set down" {
   var game = Game.new()
-  game.go_to(plot => plot.cover is :rock)
+  game.go_to(game.highest(plot => plot.cover is :rock))
   from = game.app.cursor
   screen = game.press("mh")
   expect screen.contains("Rock. Snow 0.2") and screen.contains("Moves ●●")
@@ -249,14 +209,15 @@ test "a lifted rock shows its drift as it goes, and costs a move only when it's 
 
 test "a rock that's put back costs nothing" {
   var game = Game.new()
-  game.go_to(plot => plot.cover is :rock)
+  game.go_to(game.highest(plot => plot.cover is :rock))
   screen = game.press(each("mm", "mh\x1b"))
   expect screen.contains("You leave the rock") and screen.contains("Moves ●●")
 }
 
 test "felling a tree takes its drift away at once, for one of the two moves" {
   var game = Game.new()
-  expect game.walk_to(at(1, 3030)).contains("Snow 1.66 m")
+  game.go_to(at(1, 3030))
+  expect game.press("").contains("Snow 1.66 m")
   expect game.press("hx").contains("Fell this tree?") and game.app.plot().has_living_tree()
   expect advice_line(game.press("y")) == "You fell the tree."
   once = game.press("l")
@@ -266,9 +227,9 @@ test "felling a tree takes its drift away at once, for one of the two moves" {
   expect twice.contains("Snow 1.00 m") and twice.contains("Moves ○○")
 
   plots = game.app.mountain.plots
-  _ = game.walk_to(at(2, 3000))
+  game.go_to(at(2, 3000))
   expect advice_line(game.press("xy")) == "You have no moves left this year to fell it with."
-  _ = game.walk_to(at(2, 3120))
+  game.go_to(at(2, 3120))
   expect advice_line(game.press("m")) == "You can't move any more rocks this year."
   expect advice_line(game.press("x")) == "There's no living tree here."
   expect game.press("").contains("Seeds ●●●") and game.app.mountain.plots == plots
@@ -283,7 +244,7 @@ test "a felling that's called off or refused costs nothing" {
     (at(2, 3120), "x", "There's no living tree here."),
   )
 
-  _ = game.walk_to(spot)
+  game.go_to(spot)
   screen = game.press(keys)
   expect advice_line(screen) == news and not screen.contains("Fell this tree?")
   expect game.press("y").contains("Moves ●●") and game.app.mountain.plots == Mountain.new(1).plots
@@ -291,14 +252,14 @@ test "a felling that's called off or refused costs nothing" {
 
 test "no other key answers the question, or moves it to another tree" {
   var game = Game.new()
-  _ = game.walk_to(at(1, 3020))
+  game.go_to(at(1, 3020))
   expect game.press("xxhjpm drq?\r").contains("Fell this tree?")
   expect game.app.cursor == at(1, 3020) and game.app.mountain.plots == Mountain.new(1).plots
 }
 
 test "a felled seedling with no ring leaves open soil, and its seed is spent" {
   var game = Game.new()
-  _ = game.walk_to(at(1, 3000))
+  game.go_to(at(1, 3000))
   screen = game.press("pxy")
   expect screen.contains("3,000 m: Soil.") and screen.contains("Seeds ●●○   Moves ●○")
   expect game.app.mountain.plots == Mountain.new(1).plots
@@ -306,23 +267,22 @@ test "a felled seedling with no ring leaves open soil, and its seed is spent" {
 
 test "x puts a lifted rock back, whatever comes of it" {
   var game = Game.new()
-  _ = game.walk_to(at(2, 3120))
+  game.go_to(at(2, 3120))
   _ = game.press("m" + each("x", "hx", "HHxn", "HHxy"))
   expect game.app.lifted is none and game.app.mountain.plot(at(2, 3120)).cover is :rock
 }
 
 test "a felling that lowers or loses the tree line says so, and a win stays won" {
   set_time_limit(120s)
-  var game = Game.new()
-  game.app = App.at(forester.play(1, 300, working_years: 10))
-  _ = game.press("\r ")
+  var game = Game.on(forester.play(1, 300, working_years: 10))
+  _ = game.press(" ")
   won = game.app.summit_year else panic("the summit has a tall tree")
   while game.app.mountain.tree_line() is some(was) {
     highest = game.app.mountain.plots.find_last_where(plot => {
       plot.cover is :tree(tree) and tree.is_tall()
     })
 
-    game.jump_to(Spot.at(highest else panic("the tree line has a tall tree")))
+    game.go_to(Spot.at(highest else panic("the tree line has a tall tree")))
     screen = game.press("xy")
     (line, news) = match game.app.mountain.tree_line() {
       none => ("lost", " The tree line is lost.")
@@ -338,16 +298,10 @@ test "a felling that lowers or loses the tree line says so, and a win stays won"
 
 const no_work = "There's no work to take back this year."
 
-fn Game.press_at(edit self, spot: Spot, keys: Str) -> Text {
-  @jump_to(spot)
-  @press(keys)
-}
-
-fn Game.saved(self) -> List<u8> { @app.snapshot().encode() }
-
 test "u takes back a seed, and doesn't count one that was refused" {
   var game = Game.new()
-  expect game.press_at(at(1, 3000), "plp").contains("living tree in the way")
+  game.go_to(at(1, 3000))
+  expect game.press("plp").contains("living tree in the way")
   screen = game.press("u")
   expect advice_line(screen) == "You take back the seed." and game.app.cursor == at(1, 3000)
   expect screen.contains("3,000 m: Soil") and screen.contains("Seeds ●●●")
@@ -358,9 +312,12 @@ test "u takes back a seed, and doesn't count one that was refused" {
 
 test "u goes back through the year's work, and takes the cursor to each piece" {
   var game = Game.new()
-  _ = game.press_at(at(2, 3120), "mlm")
-  _ = game.press_at(at(1, 3020), "xyp")
-  first = game.press_at(at(1, 3300), "su")
+  game.go_to(at(2, 3120))
+  _ = game.press("mlm")
+  game.go_to(at(1, 3020))
+  _ = game.press("xyp")
+  game.go_to(at(1, 3300))
+  first = game.press("su")
   expect first.contains("3,020 m: Stump, 69 rings") and first.contains("Seeds ●●●   Moves ○○")
 
   second = game.press("ju")
@@ -370,25 +327,29 @@ test "u goes back through the year's work, and takes the cursor to each piece" {
   third = game.press("u")
   expect advice_line(third) == "You put the rock back." and game.app.cursor == at(2, 3120)
   expect third.contains("3,120 m: Rock") and third.contains("Moves ●●")
-  expect game.walk_to(at(1, 3030)).contains("Snow 1.66 m") and game.app.season == :summer
+  game.go_to(at(1, 3030))
+  expect game.press("").contains("Snow 1.66 m") and game.app.season == :summer
 }
 
 test "a seed that's taken back doesn't change the next year's weather" {
   var game = Game.new()
-  screen = game.press_at(at(1, 3000), each("pu ", " "))
+  game.go_to(at(1, 3000))
+  screen = game.press(each("pu ", " "))
   expect advice_line(screen) == "2000 had the usual snow, light winds and a long summer."
 }
 
 test "a seed that's taken back doesn't change the next decade's growth" {
   var game = Game.new()
-  screen = game.press_at(at(1, 3000), each("pud", "d") + "ll")
+  game.go_to(at(1, 3000))
+  screen = game.press(each("pud", "d") + "ll")
   expect screen.contains("3,020 m: Tall tree, 2.60 m, 79 rings")
   expect game.press("\r").contains("2009, ring 79: 1.23 mm, a fair year.")
 }
 
 test "a seed that has lived a year can't be taken back" {
   var game = Game.new()
-  news = advice_line(game.press_at(at(1, 3000), "p "))
+  game.go_to(at(1, 3000))
+  news = advice_line(game.press("p "))
   expect news == "2000 had little snow, steady winds and a long summer."
   screen = game.press("u")
   expect advice_line(screen) == no_work and screen.contains("Year 2001")
@@ -397,7 +358,8 @@ test "a seed that has lived a year can't be taken back" {
 
 test "work is final however its year passes, even one that has only just come due" {
   var game = Game.new()
-  _ = game.press_at(at(2, 3120), "mlm" + each(" ", "d", "r"))
+  game.go_to(at(2, 3120))
+  _ = game.press("mlm" + each(" ", "d", "r"))
   game.session.advance(running_year)
   expect advice_line(game.press("u")) == no_work
   expect game.app.mountain.plot(at(2, 3130)).cover is :rock
@@ -405,7 +367,8 @@ test "work is final however its year passes, even one that has only just come du
 
 test "a seed that was planted and felled takes two presses of u" {
   var game = Game.new()
-  first = game.press_at(at(1, 3000), "pxyu")
+  game.go_to(at(1, 3000))
+  first = game.press("pxyu")
   expect first.contains("Seedling, 0.08 m, 0 rings") and first.contains("Seeds ●●○   Moves ●●")
   second = game.press("u")
   expect second.contains("3,000 m: Soil") and second.contains("Seeds ●●●")
@@ -413,25 +376,31 @@ test "a seed that was planted and felled takes two presses of u" {
 
 test "u only puts a lifted rock back, and doesn't answer the question of felling" {
   var game = Game.new()
-  _ = game.press_at(at(1, 3000), "p")
-  screen = game.press_at(at(2, 3120), "mlu")
+  game.go_to(at(1, 3000))
+  _ = game.press("p")
+  game.go_to(at(2, 3120))
+  screen = game.press("mlu")
   expect advice_line(screen) == "You leave the rock where it was."
   expect game.app.cursor == at(2, 3130) and screen.contains("Seeds ●●○   Moves ●●")
-  expect game.press_at(at(1, 3020), "xu").contains("Fell this tree?")
+  game.go_to(at(1, 3020))
+  expect game.press("xu").contains("Fell this tree?")
   expect advice_line(game.press("nu")) == "You take back the seed."
 }
 
 test "u does nothing on the help, the rings or a question" {
   var game = Game.new()
-  screen = game.press_at(at(1, 3000), "pll" + each("?", "\r", "x", "q"))
+  game.go_to(at(1, 3000))
+  screen = game.press("pll" + each("?", "\r", "x", "q"))
   before = game.saved()
   expect game.press("u") == screen and game.saved() == before
 }
 
 test "a tree that stands again says so if it raises the tree line" {
   var game = Game.new(seed: 34)
-  _ = game.press_at(at(2, 3020), "xy")
-  expect game.press_at(at(5, 3020), "xy").contains("The tree line falls back to 3,010 m.")
+  game.go_to(at(2, 3020))
+  _ = game.press("xy")
+  game.go_to(at(5, 3020))
+  expect game.press("xy").contains("The tree line falls back to 3,010 m.")
   first = game.press("u")
   expect advice_line(first) == "The tree stands again. The tree line rises to 3,020 m."
   expect first.contains("Tall tree, 3.20 m, 86 rings")
@@ -448,8 +417,8 @@ test "u doesn't stop running years" {
 
 test "the question at x says when a felling is final, on the smallest screen" {
   var game = Game.new((80, least_rows))
-  expect game.press_at(at(1, 3020), "x")
-    .contains("It takes a move, and is final once the year passes.")
+  game.go_to(at(1, 3020))
+  expect game.press("x").contains("It takes a move, and is final once the year passes.")
 }
 
 test "space passes a year, and d passes ten" {
@@ -473,7 +442,7 @@ test "a screen of any size can be drawn, at either end of the mountain" (columns
 
 test "Enter shows a trunk's rings, from the last year back to the first" {
   var game = Game.new()
-  game.go_to(plot => plot.cover is :tree(tree) and tree.is_tall())
+  game.go_to(game.highest(plot => plot.cover is :tree(tree) and tree.is_tall()))
   :tree(tree) = copy game.app.plot().cover else panic("the cursor is on a tree")
   age = 2000 - tree.first_year
   screen = game.press("\rl")
@@ -487,7 +456,7 @@ test "Enter shows a trunk's rings, from the last year back to the first" {
 test "each of a trunk's rings can be chosen, and shows its own record" {
   set_time_limit(120s)
   var game = Game.new()
-  game.go_to(plot => plot.cover is :tree(tree) and tree.is_tall())
+  game.go_to(game.highest(plot => plot.cover is :tree(tree) and tree.is_tall()))
   :tree(tree) = copy game.app.plot().cover else panic("the cursor is on a tree")
   _ = game.press("\r")
   for index, ring in reverse tree.rings {
@@ -509,7 +478,7 @@ test "each of a trunk's rings can be chosen, and shows its own record" {
 
 test "the chart's arrow leaves the date under it whole" {
   var game = Game.new((80, least_rows))
-  _ = game.walk_to(at(2, 3000))
+  game.go_to(at(2, 3000))
   year = each(1990..=1994)
   screen = game.press("\r" + "h".repeat(1999 - year))
   expect screen.contains("{year}, ring ")
@@ -525,7 +494,7 @@ test "a ring blames a cold summer, and not the little snow that lay in it" {
   var game = Game.new()
   game.app.pass_years(364)
   expect game.press(" ").contains("2364 had little snow, steady winds and a short summer.")
-  game.app.move_cursor(15 - game.app.cursor.step, 6 - game.app.cursor.lane)
+  game.go_to(at(7, 3150))
   expect game.press("\r").contains("2364, ring 76: 0.35 mm, too short a summer.")
 }
 
@@ -533,7 +502,8 @@ test "Enter is safe on a dead tree that rots away in a year that has just come d
   var game = Game.new()
 
   // This seedling starves in the glade in 2001, and rots away in 2005.
-  _ = game.press("HHHHkkkkkkjjjlllp     r")
+  game.go_to(glade)
+  _ = game.press("p     r")
   expect game.app.plot().cover is :tree(_)
   game.session.advance(running_year)
   screen = game.press("\r")
@@ -544,8 +514,7 @@ test "a seedling has no rings until it has lived a year, and keeps them when it 
   var game = Game.new()
   expect game.press("\r").contains("no trunk here")
 
-  // This is in the glade behind the old forest.
-  _ = game.press("HHHHkkkkkkjjjlll")
+  game.go_to(glade)
   expect game.press("p\r").contains("hasn't lived a year yet")
   screen = game.press("    \r")
   expect screen.contains("2 rings, 2000 to 2001, starved of summer")
@@ -555,7 +524,7 @@ test "a seedling has no rings until it has lived a year, and keeps them when it 
 test "a stump has its own mark, and shows its tree's rings until it rots" {
   var game = Game.new((80, least_rows))
   spot = at(1, 3020)
-  _ = game.walk_to(spot)
+  game.go_to(spot)
   before = game.read_rings(69)
   screen = game.press("xyhl")
   expect mark_at(screen, spot) == '┴' and screen.contains("3,020 m: Stump, 69 rings. Snow ")
@@ -581,16 +550,6 @@ fn Game.read_rings(edit self, count: Size) -> List<Text> {
   pages
 }
 
-// Lets this much time go by, with a frame for each year that could pass in it.
-fn Game.wait(edit self, time: Duration) -> Text {
-  for _ in 0..time.ms() / running_year.ms() {
-    @session.advance(running_year)
-    _ = @press("")
-  }
-
-  @press("")
-}
-
 test "r lets the years run, and stops them" {
   var game = Game.new()
   expect game.press("r").contains("r stop")
@@ -602,7 +561,12 @@ test "r lets the years run, and stops them" {
 test "running years wait for a carried rock, and for a look at some rings" {
   var game = Game.new()
   is_rock = each(true, false)
-  game.go_to(plot => if is_rock { plot.cover is :rock } else { plot.has_living_tree() })
+  game.go_to(game.highest(plot => if is_rock {
+    plot.cover is :rock
+  } else {
+    plot.has_living_tree()
+  }))
+
   _ = game.press(if is_rock { "rm" } else { "r\r" })
   _ = game.wait(1s)
   _ = game.press("\x1b")
@@ -611,7 +575,7 @@ test "running years wait for a carried rock, and for a look at some rings" {
 
 test "running years wait for the answer to a felling, and go on after a no" {
   var game = Game.new()
-  _ = game.walk_to(at(1, 3020))
+  game.go_to(at(1, 3020))
   _ = game.press("rx")
   expect game.wait(1s).contains("Year 2000")
   _ = game.press(each("n", "\x1b"))
@@ -620,7 +584,8 @@ test "running years wait for the answer to a felling, and go on after a no" {
 
 test "a felling stops the years, so that it can be taken back" {
   var game = Game.new()
-  _ = game.press_at(at(1, 3020), "rx")
+  game.go_to(at(1, 3020))
+  _ = game.press("rx")
   expect game.wait(each(0s, 1s)).contains("Year 2000")
   _ = game.press("y")
   felled = game.wait(2s)
@@ -641,7 +606,8 @@ test "the years run on after a refusal, a planting or a move of a rock" {
     (at(2, 3120), "mlm", "You set the rock down."),
   )
 
-  expect advice_line(game.press_at(spot, "r{keys}")) == news
+  game.go_to(spot)
+  expect advice_line(game.press("r{keys}")) == news
   expect game.wait(1s).contains("Year 2004")
 }
 
@@ -649,7 +615,8 @@ test "x doesn't ask about a tree that dies in a year that has just come due" {
   var game = Game.new()
 
   // This seedling starves in the glade in 2001.
-  _ = game.press("HHHHkkkkkkjjjlllp r")
+  game.go_to(glade)
+  _ = game.press("p r")
   expect game.app.plot().has_living_tree()
   game.session.advance(running_year)
   screen = game.press("x")
@@ -703,7 +670,7 @@ test "q asks first, and says that the forest is saved only if it is" {
 test "every screen has room to say why the forest isn't saved" {
   set_time_limit(120s)
   var game = Game.new((80, least_rows))
-  game.jump_to(at(1, 3020))
+  game.go_to(at(1, 3020))
   (keys, last_words) = each(("", "q quit"), ("x", "q quit"), ("\r", "esc back"), ("?", "mountain."))
   _ = game.press(keys)
   for trouble in system.FsError.all.map(reason => Trouble.disk(reason)) + [:in_use, :replaced] {
@@ -750,33 +717,20 @@ test "no keys break the screen, lose a rock or take a ring from a living tree" (
   }
 }
 
-table Work | keys: Str {
-  ask      | "x"
-  fell     | "xy"
-  yes      | "y"
-  no       | "n"
-  escape   | "\x1b"
-  rock     | "m"
-  plant    | "p"
-  rings    | "\r"
-  uphill   | "l"
-  downhill | "h"
-  across   | "j"
-  year     | " "
-}
-
-test "only a yes takes a living tree, and a year never has more than two moves" (work: List<Work>) {
+test "only a yes takes a living tree, and a year never has more than two moves" (
+  inputs: List<Input>,
+) {
   set_time_limit(120s)
   var game = Game.new(), moves = 0
 
   // Bring a rock to the trees, so that a few keys can reach both.
   for (spot, keys) in [(at(2, 3120), "m"), (at(1, 3000), "m ")] {
-    game.jump_to(spot)
+    game.go_to(spot)
     _ = game.press(keys)
   }
 
   var screen = game.press("l")
-  for key in work.first_items(40).flat_map(step => step.keys.char_list()) {
+  for key in inputs.first_items(40).flat_map(input => input.keys.char_list()) {
     (before, cursor) = (copy game.app.mountain, game.app.cursor)
     is_yes = key == 'y' and screen.contains("Fell this tree?")
     screen = game.press("{key}")
@@ -797,15 +751,16 @@ test "only a yes takes a living tree, and a year never has more than two moves" 
   }
 }
 
-type Turn = work(Work) | fell_nearby | start_or_stop | take_back | wait
+type Turn = input(Input) | fell_nearby | start_or_stop | take_back | wait
 
 test "after a felling, no year passes until I pass one or start the years" (turns: List<Turn>) {
   set_time_limit(120s)
   var game = Game.new(), felled_in: Size? = none
-  _ = game.press_at(at(1, 3020), "sr")
+  game.go_to(at(1, 3020))
+  _ = game.press("sr")
   for turn in turns.first_items(20) + [Turn.wait] {
     keys = match turn {
-      :work(work) => work.keys
+      :input(input) => input.keys
       :fell_nearby => "jxy"
       :start_or_stop => "r"
       :take_back => "u"
@@ -823,19 +778,19 @@ test "after a felling, no year passes until I pass one or start the years" (turn
   }
 }
 
-test "leaving and coming back between any keys changes nothing" (seed: Int, work: List<Work>) {
+test "leaving and coming back between any keys changes nothing" (seed: Int, inputs: List<Input>) {
   set_time_limit(120s)
   var stayed = Game.new(seed: seed), left = Game.new(seed: seed)
-  for keys in ["HHHkkk"] + work.first_items(20).map(step => step.keys) + ["d"] {
+  for keys in ["HHHkkk"] + inputs.first_items(20).map(input => input.keys) + ["d"] {
     if left.app.screen is :slope and left.app.lifted is none {
-      left.app = App.resume(snapshot.decode(left.app.snapshot().encode()))
+      left.app = App.resume(snapshot.decode(left.saved()))
     }
 
     // A key that does nothing leaves the news as it was, and that isn't kept.
     (expected, shown) = (stayed.press(keys), left.press(keys))
     expect shown == expected or left.app.notice.starts_with("Welcome back")
     expect left.app.mountain.plots == stayed.app.mountain.plots
-    expect left.app.snapshot().encode() == stayed.app.snapshot().encode()
+    expect left.saved() == stayed.saved()
   }
 }
 
@@ -848,6 +803,6 @@ test "any trunk's rings can be drawn on a large screen" (
   set_time_limit(120s)
   var game = Game.new((80 + Int(columns) / 2, 22 + Int(rows) / 8))
   game.app.pass_years(Int(years))
-  game.go_to(plot => plot.cover is :tree(tree) and tree.age() > 0)
+  game.go_to(game.highest(plot => plot.cover is :tree(tree) and tree.age() > 0))
   expect game.press("\r" + "j".repeat(Int(back) / 16)).contains("of its branches")
 }

@@ -1,8 +1,11 @@
 // A forester for tests of whole games, who knows only what the map shows.
-import ./mountain { Mountain }
-import ./prospects { Prospect, prospect }
-import ./spots { Spot, spot_count }
-import ./weather { usual }
+import ../mountain { Mountain }
+import ../prospects { Prospect, prospect }
+import ../spots { Spot, spot_count }
+import ../weather { usual }
+
+// A test that plays each mountain for centuries only tries these few.
+pub type Seed = Int where 0 <= it < 16
 
 // Returns the spots within three steps of the edge of the soil, highest first.
 fn frontier(mountain: Mountain) -> List<Spot> {
