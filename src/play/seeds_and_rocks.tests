@@ -1,0 +1,28 @@
+// Planting a seed with p, and moving a rock with m.
+import ../helpers/games { Game }
+
+test "p plants a seed, or says why it can't" {
+  var game = Game.new()
+  expect game.press("LLp").contains("no soil here")
+  game.go_to(game.highest(plot => plot.has_soil and plot.is_free()))
+  screen = game.press("p")
+  expect screen.contains("Seedling, 0.08 m, 0 rings") and screen.contains("Seeds ●●○")
+  expect game.press("p").contains("living tree in the way")
+}
+
+test "a lifted rock shows its drift as it goes, and costs a move only when it's set down" {
+  var game = Game.new()
+  game.go_to(game.highest(plot => plot.cover is :rock))
+  from = game.app.cursor
+  screen = game.press("mh")
+  expect screen.contains("Rock. Snow 0.2") and screen.contains("Moves ●●")
+  expect game.press("m").contains("Moves ●○")
+  expect game.app.plot().cover is :rock and game.app.mountain.plot(from).cover is :open
+}
+
+test "a rock that's put back costs nothing" {
+  var game = Game.new()
+  game.go_to(game.highest(plot => plot.cover is :rock))
+  screen = game.press(each("mm", "mh\x1b"))
+  expect screen.contains("You leave the rock") and screen.contains("Moves ●●")
+}
