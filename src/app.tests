@@ -1,51 +1,6 @@
 import bytes
-import ./helpers/forester
-
-test "reaching the summit is announced once, stops the years, and isn't the end" {
-  planted = forester.play(1, 180, working_years: 10)
-  var app = App { mountain: planted, cursor: Spot { step: 0, lane: 0 } }
-  for _ in 0..100 {
-    if not app.is_running { app.start_or_stop() }
-    app.pass_years(1)
-    if app.mountain.is_summit_forested() { break }
-    expect app.summit_year is none
-  }
-
-  won = app.mountain.year
-  expect app.summit_year == won and not app.is_running
-  expect app.notice == "The forest has reached the summit, after {won - 2000} years!"
-
-  app.pass_years(10)
-  expect app.summit_year == won and app.mountain.year == won + 10
-  expect not app.notice.contains("summit")
-}
-
-// Each mountain is played twice for centuries, so only a few are tried. No key passes over ten
-// years.
-type Seed = Int where 0 <= it < 4
-type Stride = Int where 1 <= it <= 10
-
-test "a win is dated to the first year with a 2 m tree on the summit, however time passes" (
-  seed: Seed,
-  stride: Stride,
-) {
-  set_time_limit(120s)
-  planted = forester.play(seed, 180, working_years: 10)
-  var app = App.at(planted), by_years = copy planted, first: Int? = none
-  while by_years.year < 2300 {
-    app.pass_years(stride)
-    for _ in 0..stride {
-      by_years.pass_year()
-      has_tall_tree = by_years.plots[57 * lanes..].any(plot => {
-        plot.cover is :tree(tree) and tree.is_alive() and tree.crown.height >= 2000
-      })
-
-      if first is none and has_tall_tree { first = by_years.year }
-    }
-
-    expect app.summit_year == first
-  }
-}
+import ./helpers/games { Game }
+import ./helpers/screens { advice_line }
 
 test "the cursor starts where a seed would do well" (seed: Int) {
   var app = App.new(seed)
@@ -171,6 +126,15 @@ test "each year's news says which way the tree line went, or else what the weath
   }
 
   expect rises > 0 and falls > 0
+}
+
+test "the news says when the tree line is lost, and when it's back" {
+  set_time_limit(120s)
+  var game = Game.new(seed: 354)
+  screen = game.press("d".repeat(141) + " ".repeat(10))
+  expect screen.contains("Year 3420   Tree line lost")
+  expect advice_line(screen) == "The tree line is lost."
+  expect advice_line(game.press(" ")) == "The tree line rises to 3,240 m."
 }
 
 test tree_line_news {

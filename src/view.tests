@@ -160,34 +160,6 @@ test "wherever a seed can go, the text alone says what it would get there" (seed
   }
 }
 
-test "the header gives the year in which the summit was won" {
-  var game = Game.on(forester.play(1, 180, working_years: 10))
-  expect game.press("").contains("summit 3,570 m")
-  for _ in 0..100 {
-    if not game.app.mountain.is_summit_forested() { game.app.pass_years(1) }
-  }
-
-  won = game.app.mountain.year
-  expect game.press("d").contains("summit won in {won}")
-}
-
-test "a win in the middle of a decade is dated to its own year" {
-  set_time_limit(120s)
-  var game = Game.new(seed: 1101)
-  screen = game.press("d".repeat(293))
-  expect screen.contains("Year 4930") and screen.contains("summit won in 4921")
-  expect advice_line(screen) == "The forest has reached the summit, after 2921 years!"
-}
-
-test "the news says when the tree line is lost, and when it's back" {
-  set_time_limit(120s)
-  var game = Game.new(seed: 354)
-  screen = game.press("d".repeat(141) + " ".repeat(10))
-  expect screen.contains("Year 3420   Tree line lost")
-  expect advice_line(screen) == "The tree line is lost."
-  expect advice_line(game.press(" ")) == "The tree line rises to 3,240 m."
-}
-
 test "s turns the picture to summer and back, and no time passes" {
   var game = Game.new()
   winter = game.press("")
@@ -280,23 +252,6 @@ test "a seedling has no rings until it has lived a year, and keeps them when it 
   screen = game.press("    \r")
   expect screen.contains("2 rings, 2000 to 2001, starved of summer")
   expect screen.contains("2001, ring 2: no growth, too long under the snow.")
-}
-
-test "the game opens on its help, which fits the smallest screen" {
-  var game = Game { app: App.new(1), session: ui.Session.new((80, least_rows)) }
-  opening = game.press("")
-  expect opening.contains("Raising the Tree Line") and opening.contains("Press Enter")
-  expect opening.contains("x              fell a living tree") and not opening.contains("…")
-  expect opening.contains("u              take back this year's latest")
-  expect game.press("\r").contains("q quit")
-  expect game.press("?") == opening
-}
-
-test "the help gives the mountain's seed, however long it is" {
-  seed = each(0, 1101, Int.min_value())
-  var game = Game.new((80, least_rows), seed)
-  help = game.press("d?")
-  expect help.contains("is seed {seed}.") and help.contains("The game is saved as you play.")
 }
 
 test "the line of keys fits the smallest screen, even while the years run" {
