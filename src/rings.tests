@@ -1,7 +1,10 @@
 import ./crown { Crown }
 import ./helpers/forester
+import ./helpers/games { Game }
+import ./helpers/screens { at }
 import ./seasons { Site }
 import ./tree { Hardship }
+import ./view { least_rows }
 
 fn ring(year: Int, width: Size, hardship: Hardship = :cold) -> Ring {
   Ring { year, width, snow: 300, days_uncovered: 80, percent_scoured: 0, hardship }
@@ -56,6 +59,14 @@ test "a bad ring blames the trouble that the tree would have done best without" 
   }
 }
 
+test "a ring blames a cold summer, and not the little snow that lay in it" {
+  var game = Game.new()
+  game.app.pass_years(364)
+  expect game.press(" ").contains("2364 had little snow, steady winds and a short summer.")
+  game.go_to(at(7, 3150))
+  expect game.press("\r").contains("2364, ring 76: 0.35 mm, too short a summer.")
+}
+
 fn chart(rings: [Ring], chosen: Size) -> List<Text> {
   var frame = Frame.new((12, 4))
   draw_chart(edit frame, rings, chosen)
@@ -72,6 +83,20 @@ test "the chart scrolls to keep the chosen year in view" {
   expect chart(rings, 50)[1..] == ["██████×█████", "      ▲", "      ╵2050"]
   expect chart(rings, 0)[2].starts_with("▲")
   expect chart(rings, 99)[2..] == ["           ▲", "  ╵2090"]
+}
+
+test "the chart's arrow leaves the date under it whole" {
+  var game = Game.new((80, least_rows))
+  game.go_to(at(2, 3000))
+  year = each(1990..=1994)
+  screen = game.press("\r" + "h".repeat(1999 - year))
+  expect screen.contains("{year}, ring ")
+  dates = screen.lines().first_where(line => line.contains("╵1980")) else panic("it has no dates")
+  expect dates.contains("1990")
+
+  // 1999 is in the last of the 80 columns.
+  arrows = screen.lines().filter_map(line => line.char_list().find('▲'))
+  expect arrows == [79 - (1999 - year)]
 }
 
 type Columns = Int where 12 <= it <= 200
