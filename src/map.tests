@@ -2,6 +2,31 @@ import colors { ColorSupport }
 import ./helpers/forester { Seed, left_alone, outlook_once_planted }
 import ./helpers/games { Game }
 import ./helpers/screens { at, map_rows }
+import ./view { least_rows }
+import ./weather
+
+// Returns what README.md and the map's key lead a player to expect at a spot.
+fn glyph_for(plot: Plot, outlook: Prospect, step: spots.Step) -> Char {
+  match plot.cover {
+    :rock => '●'
+    :tree(tree) => match tree.form() {
+      :seedling => ','
+      :mat => '▂'
+      :flag => 'Γ'
+      :sapling => '∆'
+      :tall => '▲'
+      :snag => '†'
+      :stump => '┴'
+    }
+    :open if step >= 57 and not plot.has_soil => '^'
+    :open => match outlook {
+      :exposed => if plot.has_soil { '_' } else { ' ' }
+      :sheltered => if plot.has_soil { '·' } else { ' ' }
+      :late => '~'
+      :buried => '≈'
+    }
+  }
+}
 
 // Returns the background of each spot's cell, as the game draws it with the cursor on the summit.
 fn backgrounds(mountain: Mountain) -> List<Color> {
@@ -12,30 +37,6 @@ fn backgrounds(mountain: Mountain) -> List<Color> {
   })
 
   List.filled_by(spots.spot_count, i => rows[Spot.at(i).lane][Spot.at(i).step])
-}
-
-test "a dead tree's spot isn't green for snow that would go with the tree" {
-  var mountain = left_alone(1, 2517)
-  spot = Spot { step: 21, lane: 5 }
-  shown = backgrounds(mountain)[spot.index()]
-  expect mountain.plot(spot).cover is :tree(snag) and not snag.is_alive()
-
-  mountain.plant(spot)
-  mountain.pass_year()
-  expect mountain.plot(spot).cover is :tree(seedling) and seedling.death == :scoured
-  expect shown == ground(true, :exposed).background
-}
-
-test "each spot that takes a seed has the color of what that seed would get" (seed: Seed) {
-  set_time_limit(120s)
-  expect_true_colors(Mountain.new(seed))
-
-  // In these years, the ribbons that were planted die of old age.
-  var mountain = left_alone(seed, 2400)
-  while mountain.year <= 2600 {
-    if mountain.year % 25 == 0 { expect_true_colors(mountain) }
-    mountain.pass_year()
-  }
 }
 
 fn expect_true_colors(mountain: Mountain) {
@@ -72,6 +73,57 @@ fn mountain_with_every_form() -> Mountain {
   }
 
   mountain
+}
+
+test "the map's key has every mark, on the smallest screen" {
+  var game = Game.new((80, least_rows))
+  rows = map_rows(game.press("").lines())
+  key = rows.map(row => row.char_list()[61..].map(glyph => "{glyph}").join(""))
+  expect key.map(row => row.trim_end()) == [
+    ", seedling _ bare",
+    "Γ flag     · good",
+    "∆ sapling  ~ late",
+    "▲ tall     ≈ buried",
+    "† snag       scree",
+    "┴ stump    ^ summit",
+    "▂ mat ● rock → wind",
+  ]
+}
+
+test "each cell of the map shows its own spot" {
+  var game = Game.on(forester.play(1, each(0, 100, 200), working_years: 10))
+  rows = map_rows(game.press("").lines()).map(line => line.char_list())
+  shown = game.app.mountain
+  for index, site in shown.sites(weather.usual) {
+    spot = Spot.at(index)
+    if spot == game.app.cursor { continue }
+    outlook = outlook_once_planted(shown, spot) else prospects.prospect(site)
+    expect rows[spot.lane][spot.step] == glyph_for(shown.plot(spot), outlook, spot.step)
+  }
+}
+
+test "a dead tree's spot isn't green for snow that would go with the tree" {
+  var mountain = left_alone(1, 2517)
+  spot = Spot { step: 21, lane: 5 }
+  shown = backgrounds(mountain)[spot.index()]
+  expect mountain.plot(spot).cover is :tree(snag) and not snag.is_alive()
+
+  mountain.plant(spot)
+  mountain.pass_year()
+  expect mountain.plot(spot).cover is :tree(seedling) and seedling.death == :scoured
+  expect shown == ground(true, :exposed).background
+}
+
+test "each spot that takes a seed has the color of what that seed would get" (seed: Seed) {
+  set_time_limit(120s)
+  expect_true_colors(Mountain.new(seed))
+
+  // In these years, the ribbons that were planted die of old age.
+  var mountain = left_alone(seed, 2400)
+  while mountain.year <= 2600 {
+    if mountain.year % 25 == 0 { expect_true_colors(mountain) }
+    mountain.pass_year()
+  }
 }
 
 test "every mark on the map and in its key shows, on any ground and in any palette" {
