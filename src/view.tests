@@ -1,52 +1,13 @@
+// The screen as a whole. src/play has what each key does.
 import system
-import ./helpers/games { Game, Input }
-import ./helpers/screens { at, glade, keys_to }
-import ./snapshot
-import ./spots { Spot }
+import ./helpers/games { Game }
+import ./helpers/screens { at }
 
 test "the screen opens on the old forest" {
   var game = Game.new()
   screen = game.press("")
   expect screen.contains("Year 2000   Tree line 3,0") and screen.contains("Seeds ●●●   Moves ●●")
   expect screen.count("▲") > 10
-}
-
-test "the cursor stops at the edges" {
-  var game = Game.new()
-  _ = game.press("LLLLLLLL\x1b[Cjjjj\x1b[B")
-  expect game.app.cursor == Spot { step: 59, lane: 6 }
-  _ = game.press("HHHHHHHH\x1b[Dkkkkkk\x1b[A")
-  expect game.app.cursor == Spot { step: 0, lane: 0 }
-}
-
-test "the keys walk to a spot, and show what going straight there does" {
-  spot = each(at(1, 3000), at(1, 3020), glade, at(2, 3120), at(2, 3470), at(7, 3590))
-  var walked = Game.new(), jumped = Game.new()
-  jumped.go_to(spot)
-  expect walked.press(keys_to(spot)) == jumped.press("") and walked.app.cursor == spot
-}
-
-test "the line under the map describes the cursor's spot" {
-  var game = Game.new()
-  expect game.press("LLLLLLLLkkkkkk").contains("3,590 m: Scree. Snow 0.")
-}
-
-test "it gives the snow, the wind and the thaw of a usual year" {
-  var game = Game.new()
-  _ = game.press("ddd")
-  game.go_to(game.highest(plot => plot.has_soil and plot.cover is :open))
-  site = game.app.mountain.sites(weather.usual)[game.app.cursor.index()]
-  thawed = site.summer - site.snow / 12
-  expect game.press("")
-    .contains("Snow {meters(site.snow)}, wind {site.wind}, {thawed} days thawed.")
-}
-
-test "s turns the picture to summer and back, and no time passes" {
-  var game = Game.new()
-  winter = game.press("")
-  summer = game.press("s")
-  expect summer != winter and summer.contains("Year 2000")
-  expect game.press("s") == winter
 }
 
 test "a screen of any size can be drawn, at either end of the mountain" (columns: u8, rows: u8) {
@@ -97,14 +58,6 @@ test "a terminal that's too small says so, and the game waits for it to grow" {
   expect game.press("").contains("Year 2000")
 }
 
-test "the snow blows in winter, and the summer is still" {
-  var game = Game.new()
-  winter = game.press("LLL")
-  expect game.wait(1s) != winter and game.app.mountain.year == 2000
-  summer = game.press("s")
-  expect game.wait(1s) == summer
-}
-
 test "no keys break the screen, lose a rock or take a ring from a living tree" (choices: List<u8>) {
   var game = Game.new()
   for choice in choices.first_items(40) {
@@ -120,21 +73,5 @@ test "no keys break the screen, lose a rock or take a ring from a living tree" (
     if plot.cover is :tree(tree) and tree.is_alive() {
       expect tree.rings.size == now.year - tree.first_year
     }
-  }
-}
-
-test "leaving and coming back between any keys changes nothing" (seed: Int, inputs: List<Input>) {
-  set_time_limit(120s)
-  var stayed = Game.new(seed: seed), left = Game.new(seed: seed)
-  for keys in ["HHHkkk"] + inputs.first_items(20).map(input => input.keys) + ["d"] {
-    if left.app.screen is :slope and left.app.lifted is none {
-      left.app = App.resume(snapshot.decode(left.saved()))
-    }
-
-    // A key that does nothing leaves the news as it was, and that isn't kept.
-    (expected, shown) = (stayed.press(keys), left.press(keys))
-    expect shown == expected or left.app.notice.starts_with("Welcome back")
-    expect left.app.mountain.plots == stayed.app.mountain.plots
-    expect left.saved() == stayed.saved()
   }
 }
