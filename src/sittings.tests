@@ -3,105 +3,18 @@ import file_details
 import io
 import system
 import unix
-import extra/tui
-import server/scenarios { HostProcess, becomes_true, read_file_bytes, start_command, write_file }
+import server/scenarios { becomes_true, read_file_bytes, start_command, write_file }
 import ./app { App }
-import ./main
-import ./snapshot { Snapshot }
-
-fn on_machine(settings: [Str] = [], scene: fn()) {
-  scenarios.run(main.main, autostart: false, settings: settings, scene: scene)
-}
-
-// One run of the program, on a terminal of its own.
-data Sitting { process: HostProcess }
-
-fn Sitting.frame(self) -> tui.Frame {
-  var pane = tui.Pane.new(80, 24, 0)
-  _ = pane.push(@process.terminal_output().bytes)
-  pane.frame(0)
-}
-
-fn Sitting.screen(self) -> Text { @frame().text() }
-
-fn Sitting.year(self) -> Int {
-  @screen()[5..9].to_int() else panic("the header has no year")
-}
-
-// Types the keys, and waits for the screen to show the text.
-fn Sitting.press(self, keys: Str, expected: Str) {
-  @process.type_text(keys)
-  expect becomes_true(1s, () => @screen().contains(expected))
-}
-
-// Returns the line that it prints.
-fn Sitting.quit(self) -> Text {
-  @process.type_text("qy")
-  expect @process.wait_for_exit(1s) == 0 and @process.stderr() == ""
-  @screen().trim()
-}
-
-const leave_full_screen = "\x1b[?1049l"
-
-// Types the keys and Ctrl-Z, and waits until the shell would have the terminal.
-fn Sitting.suspend_after(self, keys: Str) {
-  @process.type_text("{keys}\x1a")
-  deadline = Clock.monotonic() + 1m
-  while not @process.terminal_output().ends_with(leave_full_screen) {
-    expect Clock.monotonic() < deadline
-    scenarios.wait(5ms)
-  }
-
-  // A simulated Ctrl-Z only stops the task that asked for it, where a real one stops them all.
-  @process.signal(:stop)
-}
-
-// Does what `fg` does, and waits for the screen to show the text.
-fn Sitting.bring_back(self, expected: Str) {
-  @process.signal(:cont)
-  @press("", expected)
-}
-
-fn start(arguments: Str, expected: Str) -> Sitting {
-  game = Sitting { process: start_command(arguments, has_terminal: true) }
-  game.press("", expected)
-  game
-}
-
-// Starts a new game, and leaves its opening page.
-fn begin(arguments: Str) -> Sitting {
-  game = start(arguments, "Raising the Tree Line")
-  game.press("\r", "Year 2000")
-  game
-}
-
-fn resume(arguments: Str, year: Int) -> Sitting { start(arguments, "Welcome back to {year}.") }
-
-// Returns the keys that walk to this row of the map, counted from 1, and this altitude.
-fn walk(row: Int, altitude: Int) -> Text {
-  "HHHHHHHHkkkkkk" + "j".repeat(row - 1) + "l".repeat((altitude - 3000) / 10)
-}
-
-fn contents(path: Str) -> List<u8> { read_file_bytes(path) else panic("there's no such file") }
-fn kept(path: Str) -> Snapshot { snapshot.decode(contents(path)) }
-
-fn keep_seed_1(path: Str, year: Int) {
-  var app = App.new(1)
-  app.pass_years(year - 2000)
-  write_file(path, app.snapshot().encode())
-}
-
-fn expect_refusal(arguments: Str, reason: Str) {
-  before = read_file_bytes("a")
-  refused = start_command("--game a {arguments}".trim(), has_terminal: true)
-  expect refused.wait_for_exit(1s) == 1 and refused.stdout() == ""
-  expect refused.stderr() == "treeline: a: {reason}\n" and read_file_bytes("a") == before
+import ./helpers/screens { at, keys_to, map_rows }
+import ./helpers/sittings {
+  Sitting, begin, contents, expect_refusal, in_use, keep_seed_1, kept, on_disk, on_machine, resume,
+  start, state_setting,
 }
 
 test "a game in four sittings is the same as in one" with scenarios {
   set_time_limit(120s)
   on_machine(scene: () => {
-    work = walk(1, 3000) + "pllxys"
+    work = keys_to(at(1, 3000)) + "pllxys"
     first = begin("--seed 1 --game a")
     first.press(work, "You fell the tree.")
     picture = first.screen().lines().first_items(21).join("\n")
@@ -124,7 +37,7 @@ test "a game in four sittings is the same as in one" with scenarios {
     expect contents("a") == contents("b") and kept("a").season == :summer
 
     last = resume("--game a", 2030)
-    last.press(walk(1, 3000), "Sapling, 1.10 m, 30 rings")
+    last.press(keys_to(at(1, 3000)), "Sapling, 1.10 m, 30 rings")
     last.press("\r", "2029, ring 30: 0.71 mm, a fair year.")
   })
 }
@@ -133,7 +46,7 @@ test "a lifted rock and an unanswered question cost nothing" with scenarios {
   set_time_limit(120s)
   on_machine(scene: () => {
     first = begin("--seed 1 --game a")
-    first.press(walk(2, 3120) + "ml", "3,130 m: Rock")
+    first.press(keys_to(at(2, 3120)) + "ml", "3,130 m: Rock")
     first.process.type_text("\x03")
     expect first.process.wait_for_exit(1s) == 130
 
@@ -141,7 +54,7 @@ test "a lifted rock and an unanswered question cost nothing" with scenarios {
     expect second.screen().contains("3,130 m: ") and not second.screen().contains("3,130 m: Rock")
     second.press("m", "There's no rock here.")
     second.press("h", "3,120 m: Rock")
-    second.press(walk(1, 3020) + "x", "Fell this tree?")
+    second.press(keys_to(at(1, 3020)) + "x", "Fell this tree?")
     (signal, code) = each((unix.SignalKind.hup, 129), (unix.SignalKind.term, 143))
     second.process.signal(signal)
     expect second.process.wait_for_exit(1s) == code
@@ -157,7 +70,10 @@ test "work can be taken back in a later sitting, and leaves no trace in the file
   on_machine(scene: () => {
     first = begin("--seed 1 --game a")
     untouched = contents("a")
-    first.press("p" + walk(2, 3120) + "mlm" + walk(1, 3020) + "xy", "You fell the tree.")
+    first.press(
+      "p" + keys_to(at(2, 3120)) + "mlm" + keys_to(at(1, 3020)) + "xy",
+      "You fell the tree.",
+    )
     _ = first.quit()
 
     for news in ["The tree stands again.", "You put the rock back.", "You take back the seed."] {
@@ -209,7 +125,7 @@ test "with no --game, each seed has its own file in the state folder" with scena
 
 test "bare soil's mark shows without full color, on the map and in its key" with scenarios {
   on_machine([each("TERM=xterm-256color", "TERM=xterm")], () => {
-    rows = begin("--seed 1 --game a").frame().runs().last_items(10)
+    rows = map_rows(begin("--seed 1 --game a").frame().runs())
     (in_key, on_map) =
       (rows[0].last_where(run => run.text == "_"), rows[1].last_where(run => run.text == "_"))
     for mark in [in_key, on_map] {
@@ -221,17 +137,11 @@ test "bare soil's mark shows without full color, on the map and in its key" with
 test "trees and rocks are bold, except in 16 colors" with scenarios {
   (setting, is_bold) = each(("TERM=xterm-256color", true), ("TERM=xterm", false))
   on_machine([setting], () => {
-    runs = begin("--seed 1 --game a").frame().runs().last_items(10)[0]
+    runs = map_rows(begin("--seed 1 --game a").frame().runs())[0]
     for mark in ["▲", "●"] {
       expect runs.first_where(run => run.text.contains(mark))?.style.bold == is_bold
     }
   })
-}
-
-const state_setting = "XDG_STATE_HOME=/state"
-
-fn on_disk<T: Owned>(work: fn() -> T fails io.Error) -> T {
-  scenarios.main_host().run_function(() => work() catch e { panic("the disk failed: {e}") })
 }
 
 // Makes a link in the folder of games.
@@ -417,8 +327,6 @@ test "a start that can't use the terminal leaves a kept game untouched" with sce
   })
 }
 
-const in_use = "another running copy is playing that game"
-
 test "a game that's being played is refused, until that copy is killed" with scenarios {
   on_machine(scene: () => {
     first = begin("--seed 1 --game a")
@@ -474,7 +382,7 @@ test "each kind of change is in the file within two seconds" with scenarios {
   set_time_limit(120s)
   on_machine(scene: () => {
     game = begin("--seed 1 --game a")
-    for keys in [walk(1, 3000), "p", "ll", "xy", "Lllj", "mlm", "u", "s", " ", "d"] {
+    for keys in [keys_to(at(1, 3000)), "p", "ll", "xy", "Lllj", "mlm", "u", "s", " ", "d"] {
       before = contents("a")
       game.process.type_text(keys)
       scenarios.wait(2s)
@@ -559,8 +467,8 @@ test "a suspended game keeps its lifted rock or its question, and its file" with
   on_machine(scene: () => {
     game = begin("--seed 1 --game a")
     (keys, shown, answer, news) = each(
-      (walk(2, 3120) + "ml", "3,130 m: Rock", "m", "You set the rock down."),
-      (walk(1, 3020) + "x", "Fell this tree?", "y", "You fell the tree."),
+      (keys_to(at(2, 3120)) + "ml", "3,130 m: Rock", "m", "You set the rock down."),
+      (keys_to(at(1, 3020)) + "x", "Fell this tree?", "y", "You fell the tree."),
     )
 
     game.press(keys, shown)
