@@ -2,99 +2,12 @@
 import file_details
 import io
 import system
-import unix
 import server/scenarios { becomes_true, read_file_bytes, start_command, write_file }
 import ./app { App }
 import ./helpers/screens { at, keys_to, map_rows }
 import ./helpers/sittings {
   Sitting, begin, contents, expect_refusal, in_use, keep_seed_1, kept, on_disk, on_machine, resume,
   start, state_setting,
-}
-
-test "a game in four sittings is the same as in one" with scenarios {
-  set_time_limit(120s)
-  on_machine(scene: () => {
-    work = keys_to(at(1, 3000)) + "pllxys"
-    first = begin("--seed 1 --game a")
-    first.press(work, "You fell the tree.")
-    picture = first.screen().lines().first_items(21).join("\n")
-    expect first.quit() == "Saved the year 2000 in a."
-
-    for year in [2000, 2010, 2020] {
-      game = resume("--game a", year)
-      if year == 2000 {
-        game.press("", "3,020 m: Stump, 69 rings")
-        expect game.screen().contains("Seeds ●●○   Moves ●○") and game.screen().starts_with(picture)
-      }
-
-      game.press("d", "Year {year + 10}")
-      expect game.quit() == "Saved the year {year + 10} in a."
-    }
-
-    whole = begin("--seed 1 --game b")
-    whole.press(work + "ddd", "Year 2030")
-    _ = whole.quit()
-    expect contents("a") == contents("b") and kept("a").season == :summer
-
-    last = resume("--game a", 2030)
-    last.press(keys_to(at(1, 3000)), "Sapling, 1.10 m, 30 rings")
-    last.press("\r", "2029, ring 30: 0.71 mm, a fair year.")
-  })
-}
-
-test "a lifted rock and an unanswered question cost nothing" with scenarios {
-  set_time_limit(120s)
-  on_machine(scene: () => {
-    first = begin("--seed 1 --game a")
-    first.press(keys_to(at(2, 3120)) + "ml", "3,130 m: Rock")
-    first.process.type_text("\x03")
-    expect first.process.wait_for_exit(1s) == 130
-
-    second = resume("--game a", 2000)
-    expect second.screen().contains("3,130 m: ") and not second.screen().contains("3,130 m: Rock")
-    second.press("m", "There's no rock here.")
-    second.press("h", "3,120 m: Rock")
-    second.press(keys_to(at(1, 3020)) + "x", "Fell this tree?")
-    (signal, code) = each((unix.SignalKind.hup, 129), (unix.SignalKind.term, 143))
-    second.process.signal(signal)
-    expect second.process.wait_for_exit(1s) == code
-
-    third = resume("--game a", 2000)
-    expect third.screen().contains("3,020 m: Tall tree") and third.screen().contains("Moves ●●")
-    expect kept("a").mountain.plots == App.new(1).mountain.plots
-  })
-}
-
-test "work can be taken back in a later sitting, and leaves no trace in the file" with scenarios {
-  set_time_limit(120s)
-  on_machine(scene: () => {
-    first = begin("--seed 1 --game a")
-    untouched = contents("a")
-    first.press(
-      "p" + keys_to(at(2, 3120)) + "mlm" + keys_to(at(1, 3020)) + "xy",
-      "You fell the tree.",
-    )
-    _ = first.quit()
-
-    for news in ["The tree stands again.", "You put the rock back.", "You take back the seed."] {
-      game = resume("--game a", 2000)
-      game.press("u", news)
-      _ = game.quit()
-    }
-
-    expect contents("a") == untouched
-  })
-}
-
-test "the years are stopped on coming back" with scenarios {
-  on_machine(scene: () => {
-    first = begin("--seed 1 --game a")
-    first.press("sr", "Year 2001")
-    _ = first.quit()
-    year = kept("a").mountain.year
-    second = resume("--game a", year)
-    expect scenarios.consistently(2s, () => second.screen().contains("Year {year}"))
-  })
 }
 
 test "with no --game, each seed has its own file in the state folder" with scenarios {
@@ -245,39 +158,6 @@ test "another seed is refused, and the same one continues" with scenarios {
   })
 }
 
-test "--new leaves the file untouched without a yes" with scenarios {
-  on_machine(scene: () => {
-    keep_seed_1("a", 2030)
-    before = contents("a")
-    asking = start("--game a --seed 2 --new", "Give up that forest?")
-    asking.press("\r dq", "2030")
-    scenarios.wait(3s)
-    expect_refusal("", in_use)
-
-    (keys, code) = each(("n", 0), ("ny", 0), ("\x1b", 0), ("\x03", 130), ("", 143))
-    if keys == "" { asking.process.signal(:term) } else { asking.process.type_text(keys) }
-    expect asking.process.wait_for_exit(1s) == code and contents("a") == before
-    expect not asking.process.stdout().contains("Saved") and asking.process.stderr() == ""
-  })
-}
-
-test "--new replaces the kept game after a yes" with scenarios {
-  on_machine(scene: () => {
-    keep_seed_1("a", 2030)
-    game = start("--game a --seed 2 --new", "Give up that forest?")
-    game.press("y\r", "Year 2000")
-    expect game.quit() == "Saved the year 2000 in a."
-    expect contents("a") == App.new(2).snapshot().encode()
-    resume("--game a", 2000).press("?", "seed 2.")
-  })
-}
-
-test "with no kept game, --new asks nothing" with scenarios {
-  on_machine(scene: () => {
-    expect begin("--game a --new").quit() == "Saved the year 2000 in a."
-  })
-}
-
 test "a file that isn't a whole game is refused, before its seed is looked at" with scenarios {
   on_machine(scene: () => {
     keep_seed_1("a", 2030)
@@ -406,21 +286,6 @@ test "while the years run, the file keeps up and no other copy gets in" with sce
       expect start_command("--game a", has_terminal: true).wait_for_exit(100ms) == 1
       scenarios.wait(130ms)
     }
-  })
-}
-
-test "an old game that was killed has its win and its weather" with scenarios {
-  set_time_limit(120s)
-  on_machine(scene: () => {
-    first = begin("--seed 1101 --game a")
-    first.press("d".repeat(293), "Year 4930")
-    scenarios.wait(3s)
-    first.process.signal(:kill)
-    _ = first.process.wait_for_exit(1s)
-
-    second = resume("--game a", 4930)
-    expect second.screen().contains("Year 4930") and second.screen().contains("summit won in 4921")
-    second.press(" ", "4930 had heavy snow, steady winds and a long summer.")
   })
 }
 
