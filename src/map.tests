@@ -1,7 +1,9 @@
 import colors { ColorSupport }
+import server/scenarios
 import ./helpers/forester { Seed, left_alone, outlook_once_planted }
 import ./helpers/games { Game }
 import ./helpers/screens { at, map_rows }
+import ./helpers/sittings { begin, on_machine }
 import ./view { least_rows }
 import ./weather
 
@@ -156,4 +158,25 @@ test "bare soil differs from green ground and from scree, in any palette" {
   }
 
   expect on_terminal(frame, palette).count(run => run.text == "x") == 2
+}
+
+test "bare soil's mark shows without full color, on the map and in its key" with scenarios {
+  on_machine([each("TERM=xterm-256color", "TERM=xterm")], () => {
+    rows = map_rows(begin("--seed 1 --game a").frame().runs())
+    (in_key, on_map) =
+      (rows[0].last_where(run => run.text == "_"), rows[1].last_where(run => run.text == "_"))
+    for mark in [in_key, on_map] {
+      expect mark is some(run) and run.style.color != run.style.background
+    }
+  })
+}
+
+test "trees and rocks are bold, except in 16 colors" with scenarios {
+  (setting, is_bold) = each(("TERM=xterm-256color", true), ("TERM=xterm", false))
+  on_machine([setting], () => {
+    runs = map_rows(begin("--seed 1 --game a").frame().runs())[0]
+    for mark in ["▲", "●"] {
+      expect runs.first_where(run => run.text.contains(mark))?.style.bold == is_bold
+    }
+  })
 }
