@@ -18,3 +18,10 @@ test "the help gives the mountain's seed, however long it is" {
   help = game.press("d?")
   expect help.contains("is seed {seed}.") and help.contains("The game is saved as you play.")
 }
+
+test "q on the help asks whether to leave, and a no shows the mountain" {
+  var game = Game.new()
+  slope = game.press("")
+  expect game.press("?q").contains("Leave the mountain?")
+  expect game.press("n") == slope
+}

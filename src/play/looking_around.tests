@@ -13,6 +13,15 @@ test "the cursor stops at the edges" {
   expect game.app.cursor == Spot { step: 0, lane: 0 }
 }
 
+test "Page Up and Page Down go eight steps" {
+  (page_up, page_down) = ("\x1b[5~", "\x1b[6~")
+  var game = Game.new()
+  expect game.press("").contains("3,140 m: ")
+  expect game.press(page_up).contains("3,220 m: ")
+  expect game.press(page_down.repeat(2)).contains("3,060 m: ")
+  expect game.press(page_down).contains("3,000 m: ")
+}
+
 test "the keys walk to a spot, and show what going straight there does" {
   spot = each(at(1, 3000), at(1, 3020), glade, at(2, 3120), at(2, 3470), at(7, 3590))
   var walked = Game.new(), jumped = Game.new()

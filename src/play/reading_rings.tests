@@ -1,6 +1,6 @@
 // Opening a trunk with Enter, and choosing among its rings.
 import ../helpers/games { Game }
-import ../helpers/screens { glade }
+import ../helpers/screens { at, glade }
 import ../units { hundredths, meters }
 import ../view { running_year }
 
@@ -15,6 +15,18 @@ test "Enter shows a trunk's rings, from the last year back to the first" {
   expect game.press("hj").contains("1988, ring {age - 11}:")
   expect game.press("jjjjjjjjj").contains("{tree.first_year}, ring 1:")
   expect game.press("\x1b").contains("Year 2000")
+}
+
+test "the arrows choose a ring, and q only goes back to the mountain" {
+  (up, down, left) = ("\x1b[A", "\x1b[B", "\x1b[D")
+  var game = Game.new()
+  game.go_to(at(1, 3020))
+  slope = game.press("")
+  expect game.press("\r").contains("1999, ring 69")
+  expect game.press(down).contains("1989, ring 59")
+  expect game.press(left).contains("1988, ring 58")
+  expect game.press(up.repeat(2)).contains("1999, ring 69")
+  expect game.press("q") == slope
 }
 
 test "each of a trunk's rings can be chosen, and shows its own record" {

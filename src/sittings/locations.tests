@@ -79,6 +79,25 @@ test "a new game begins where a link leads to no file yet" with scenarios {
   })
 }
 
+test "the folder itself can be a link, and a seed's file is named by its value" with scenarios {
+  on_machine([state_setting], () => {
+    on_disk(() => {
+      io.make_folders("/state")
+      io.make_folders("/elsewhere")
+      file_details.make_symlink("/elsewhere", "/state/treeline")
+    })
+
+    for seed in ["007", "-5"] {
+      game = begin("--seed {seed}")
+      game.press("d", "Year 2010")
+      _ = game.quit()
+    }
+
+    expect on_disk(() => io.list_names("/elsewhere")) == ["seed--5", "seed-7"]
+    _ = resume("--seed 7", 2010)
+  })
+}
+
 test "however a game is reached, its own file has the sitting, and no other name changes" (
   naming: Naming,
   spellings: List<Spelling>,

@@ -1,8 +1,9 @@
 // When the game is saved, and what it says when that fails.
+import io
 import server/scenarios { becomes_true, start_command, write_file }
 import ../app { App }
 import ../helpers/screens { at, keys_to }
-import ../helpers/sittings { Sitting, begin, contents, kept, on_machine }
+import ../helpers/sittings { Sitting, begin, contents, kept, on_disk, on_machine }
 
 type WayOut = suspend | quit | interrupt | terminate | hang_up
 
@@ -18,6 +19,22 @@ fn Sitting.leave(self, way: WayOut) {
   }
 
   expect @process.wait_for_exit(1m) is not none
+}
+
+test "a new game is kept, even on a terminal that's too small to show it" with scenarios {
+  on_machine(scene: () => {
+    small = Sitting { process: start_command("--game a --seed 7", has_terminal: true) }
+    small.process.resize(79, 22)
+    small.press("", "The mountain needs a terminal of 80 by 22. Ctrl-C quits.")
+    small.process.type_text("\rd\x03")
+    expect small.process.wait_for_exit(1s) == 130
+    expect not small.process.terminal_output().contains("Raising")
+
+    again = Sitting { process: start_command("--game a", has_terminal: true) }
+    again.process.resize(80, 22)
+    again.press("", "Welcome back to 2000.")
+    again.press("?", "seed 7.")
+  })
 }
 
 test "each kind of change is in the file within two seconds" with scenarios {
@@ -88,6 +105,20 @@ test "play goes on while saves fail, and the warning goes when one works" with s
     expect becomes_true(3s, () => not game.screen().contains("saved"))
     expect kept("lost/a").mountain.year == 2001
     expect game.quit() == "Saved the year 2001 in lost/a."
+  })
+}
+
+test "the forest is saved once a file that took its place is moved away" with scenarios {
+  on_machine(scene: () => {
+    game = begin("--seed 1 --game a")
+    scenarios.wait(1s)
+    write_file("list", "shopping list")
+    on_disk(() => io.rename("list", "a"))
+    game.press("d", "The forest isn't saved: another file has taken its place.")
+
+    on_disk(() => io.rename("a", "b"))
+    expect becomes_true(2s, () => not game.screen().contains("isn't saved"))
+    expect game.quit() == "Saved the year 2010 in a." and contents("b") == "shopping list".bytes
   })
 }
 
