@@ -1,4 +1,5 @@
-// Saves the game in a task of its own, so that the keys never wait for the disk.
+// Saves the game in a task of its own, so that play goes on while the disk works. Only Ctrl-Z waits
+// for this task.
 import cores
 import screen_io { ScreenIo }
 import tasks
@@ -9,80 +10,84 @@ import ./snapshot { Snapshot }
 // `failed` lasts until a save works. `saved` is about the game as it was last offered.
 pub type Status = saving | saved | failed(Trouble)
 
-// The disk rests for this long after each try, unless the player is about to quit or suspend.
+// The disk rests for this long after each try.
 const pause = 500ms
 
-const offered = tasks.Notify.new()
+const requested = tasks.Notify.new()
 pub const status_changed = tasks.Notify.new()
 
-pub shared port Autosave = Inbox { offer, offer_again, status, due, finish, is_awaited, is_urgent }
+pub shared port Autosave = Inbox { offer, save_afresh, status, is_urgent, begin, finish }
 
-// Offers are numbered from 1. `tried` and `saved` are the last that a save began with, and the last
-// that's in the file. `awaited` is one that has to be tried before the program is suspended.
+// An urgent save doesn't wait for the disk's rest.
+type Priority = routine | urgent
+
+// `waiting` is a save that hasn't begun, and `under_way` is one that hasn't ended. Each is of
+// whatever was `latest` as it began.
 pub type Inbox {
   latest: Offer? = none,
-  tried: Int = 0,
-  saved: Int = 0,
-  awaited: Int? = none,
+  was_quitting: Bool = false,
+  waiting: Priority? = none,
+  under_way: Priority? = none,
   trouble: Trouble? = none,
 }
 
-pub data Offer { number: Int, revision: Revision, is_quitting: Bool, game: Frozen<Snapshot> }
+data Offer { revision: Revision, game: Frozen<Snapshot> }
 
 pub fn Inbox.new() -> Inbox { Inbox {} }
 
-// This is cheap unless the game has changed. Asking to quit counts as a change, so that the file is
-// looked at again before the player is told that it has their forest.
+// This is cheap unless the game has changed.
 pub fn Inbox.offer(edit self, app: App) {
-  (revision, is_quitting) = (app.revision(), app.screen is :quitting)
-  if @latest is some(last) and last.revision == revision and last.is_quitting == is_quitting {
-    return
+  if @latest?.revision != app.revision() {
+    @latest = Offer { revision: app.revision(), game: Frozen.of(app.snapshot()) }
+    @request(:routine)
   }
 
-  number = (@latest?.number else 0) + 1
-  @latest = Offer { number, revision, is_quitting, game: Frozen.of(app.snapshot()) }
-  offered.wake_all()
+  // The question of quitting says whether the file has the forest, so that's looked at again as the
+  // question opens, and in due course if the player stays.
+  is_quitting = app.screen is :quitting
+  if is_quitting == @was_quitting { return }
+  @was_quitting = is_quitting
+  if is_quitting { @save_afresh() } else { @request(:routine) }
 }
 
-// Even a game that was saved counts as new, since its file may have gone.
-pub fn Inbox.offer_again(edit self) {
-  edit offer = @latest else return
-  offer.number += 1
-  @awaited = offer.number
-  offered.wake_all()
+// Asks for a save at once, even of a game that was saved, since its file may have gone.
+pub fn Inbox.save_afresh(edit self) {
+  if @latest is not none { @request(:urgent) }
+}
+
+fn Inbox.request(edit self, priority: Priority) {
+  if @waiting != :urgent { @waiting = priority }
+  requested.wake_all()
 }
 
 pub fn Inbox.status(self) -> Status {
   if @trouble is some(trouble) { return :failed(trouble) }
-  if @latest?.number == @saved { :saved } else { :saving }
+  if @latest is not none and @waiting is none and @under_way is none { :saved } else { :saving }
 }
 
-pub fn Inbox.due(edit self) -> Offer? {
-  offer = try @latest
-  if offer.number == @saved { return none }
-  @tried = offer.number
-  offer
+// This is true from `save_afresh` until a save that began after it has worked or failed.
+pub fn Inbox.is_urgent(self) -> Bool { @waiting == :urgent or @under_way == :urgent }
+
+// Begins the save that's waiting, if there is one, and returns its game.
+pub fn Inbox.begin(edit self) -> Frozen<Snapshot>? {
+  @under_way = try @waiting.take()
+  @latest?.game
 }
 
+// A save that failed is tried again.
 pub fn Inbox.finish(edit self, trouble: Trouble?) {
-  if trouble is none { @saved = @tried }
-  if @awaited is some(number) and number <= @tried { @awaited = none }
+  @under_way = none
   @trouble = trouble
+  if trouble is not none { @request(:routine) }
   status_changed.wake_all()
-}
-
-pub fn Inbox.is_awaited(self) -> Bool { @awaited is not none }
-
-pub fn Inbox.is_urgent(self) -> Bool {
-  @is_awaited() or (@latest is some(offer) and offer.is_quitting and offer.number > @tried)
 }
 
 // Saves whatever is offered, until it's canceled. A save that has begun is finished first.
 pub fn run(edit file: GameFile) {
-  while offered.wait_for_item(() => Autosave.due()) is :ok(offer) {
-    contents = cores.compute(() => offer.game.encode()) else return
+  while requested.wait_for_item(() => Autosave.begin()) is :ok(game) {
+    contents = cores.compute(() => game.encode()) else return
     Autosave.finish(save(edit file, contents))
-    _ = offered.wait_until(pause, () => Autosave.is_urgent())
+    _ = requested.wait_until(pause, () => Autosave.is_urgent())
     if tasks.is_canceled() { return }
   }
 }
@@ -100,8 +105,8 @@ pub SaveBeforeSuspending is ScreenIo {
   forward size, palette, is_full_screen, hold, release, draw, write, read, wait_for_resize
 
   fn suspend(self) -> ScreenIo.suspend {
-    Autosave.offer_again()
-    if not status_changed.wait_until(forever, () => not Autosave.is_awaited()) { return :canceled }
+    Autosave.save_afresh()
+    if not status_changed.wait_until(forever, () => not Autosave.is_urgent()) { return :canceled }
     ScreenIo.suspend()
   }
 }
