@@ -12,6 +12,7 @@ import extra/term_ui as ui
 import ./app { App }
 import ./autosave { Autosave }
 import ./game_file { GameFile, Trouble }
+import ./snapshot { Snapshot }
 import ./view
 
 // Coax a forest up a windy mountain. The game is saved as you play, and continues when you return.
@@ -22,6 +23,19 @@ data Options {
 }
 
 Options is cli.Cli { seed as "--seed N", game as "--game FILE" }
+
+// A sitting's game is the first in its file, the one that's kept there, or one to take its place.
+type Beginning = first | continued | replacement(kept_year: Size)
+
+// `declined` is any end to the question of `--new` but a yes.
+type Outcome =
+  | refused(Trouble)
+  | declined(ui.Ending)
+  | saved(ui.Ending)
+  | unsaved(ui.Ending, Trouble)
+
+// This is how a shell reports Ctrl-C.
+const interrupted_code = 130
 
 // How long the program has to finish after a signal such as SIGTERM.
 const time_to_stop = 5s
@@ -38,6 +52,17 @@ fn file_for(options: Options) -> GameFile {
   name: Text = if options.seed is some(seed) { "seed-{seed}" } else { "game" }
   GameFile.new("{folder}/{name}", folder_to_make: folder)
 }
+
+fn choose_game(options: Options, take kept: Snapshot?) -> (App, Beginning) {
+  snapshot = kept else return (new_game(options), :first)
+  if options.new {
+    return (new_game(options), :replacement(snapshot.mountain.year))
+  }
+
+  (App.resume(snapshot), :continued)
+}
+
+fn new_game(options: Options) -> App { App.new(options.seed else Random.below(1_000_000)) }
 
 fn play(edit app: App, edit file: GameFile) -> ui.Ending {
   options = ui.Options { redraw_on: autosave.status_changed }
@@ -70,55 +95,62 @@ fn ask_to_give_up(year: Size) -> (ui.Ending, Bool) {
   (ending, is_yes)
 }
 
-type Outcome = untouched | refused(Trouble) | saved | unsaved(Trouble)
-
-// `replaced_year` is that of a kept game whose place this one would take.
-fn hold_sitting(
-  edit app: App,
-  edit file: GameFile,
-  has_file: Bool,
-  replaced_year: Size?,
-) -> (ui.Ending, Outcome) {
+fn hold_sitting(edit app: App, edit file: GameFile, beginning: Beginning) -> Outcome {
   // Nothing is saved over a kept game without a yes.
-  claim before GameFile.save(_, _) { replaced_year is none or ask_to_give_up returned (_, true) }
-
-  if replaced_year is some(year) and ask_to_give_up(year) is (ending, false) {
-    return (ending, :untouched)
+  claim before GameFile.save(_, _) {
+    beginning is not :replacement(_) or ask_to_give_up returned (_, true)
   }
 
-  // Only a file can be locked, so a first game makes its own before anything is drawn. If the disk
-  // won't have it, play goes on.
-  if not has_file and autosave.save(edit file, app.snapshot().encode()) is some(trouble) {
-    if trouble is not :disk(_) { return (:quit, :refused(trouble)) }
+  match beginning {
+    :first => {
+      // Only a file can be locked, so it's made before anything is drawn. If the disk won't have
+      // it, play goes on.
+      if save(app, edit file) is some(trouble) and trouble is not :disk(_) {
+        return :refused(trouble)
+      }
+    }
+    :continued => {}
+    :replacement(kept_year) => {
+      if ask_to_give_up(kept_year) is (ending, false) { return :declined(ending) }
+    }
   }
 
   ending = play(edit app, edit file)
-  trouble = autosave.save(edit file, app.snapshot().encode()) else return (ending, :saved)
-  (ending, :unsaved(trouble))
+  if save(app, edit file) is some(trouble) { :unsaved(ending, trouble) } else { :saved(ending) }
 }
 
-// Takes over the terminal for a sitting, puts it back, and returns the exit code. The last save
-// comes before that, while a signal can't cut it short.
-fn run_on_screen(edit app: App, edit file: GameFile, has_file: Bool, replaced_year: Size?) -> u8 {
-  ((ending, outcome), received) = terminal.full_screen(time_to_stop, screen => {
-    with ScreenIo = screen.io() { hold_sitting(edit app, edit file, has_file, replaced_year) }
+fn save(app: App, edit file: GameFile) -> Trouble? {
+  autosave.save(edit file, app.snapshot().encode())
+}
+
+// Takes over the terminal for a sitting, and puts it back. The last save comes before that, while a
+// signal can't cut it short.
+fn run_on_screen(edit app: App, edit file: GameFile, beginning: Beginning) -> Outcome {
+  (outcome, received) = terminal.full_screen(time_to_stop, screen => {
+    with ScreenIo = screen.io() { hold_sitting(edit app, edit file, beginning) }
   })
 
   // If a signal stopped the program, it exits by that signal once main has returned.
   if received is some(signal) { Signals.exit_with_signal(signal) }
+  outcome
+}
 
-  if outcome is :refused(trouble) { return refuse(file, trouble.reason()) }
+// Tells the player how the sitting ended, and returns the exit code.
+fn report(outcome: Outcome, file: GameFile, year: Size) -> u8 {
   name = file.path.display()
-  if outcome is :unsaved(trouble) {
-    complain("the forest isn't saved in {name}: {trouble.reason()}")
+  match outcome {
+    :refused(trouble) => refuse(file, trouble.reason())
+    :declined(:quit) => 0
+    :saved(:quit) => {
+      Console.print("Saved the year {year} in {name}.")
+      0
+    }
+    :declined(:interrupted) | :saved(:interrupted) => interrupted_code
+    :unsaved(ending, trouble) => {
+      complain("the forest isn't saved in {name}: {trouble.reason()}")
+      if ending is :interrupted { interrupted_code } else { 1 }
+    }
   }
-
-  if ending is :interrupted { return 130 }  // as a shell reports Ctrl-C
-  if outcome is :saved {
-    Console.print("Saved the year {app.mountain.year} in {name}.")
-  }
-
-  if outcome is :unsaved(_) { 1 } else { 0 }
 }
 
 fn complain(message: Str) { Log.line("treeline: {system.unquoted_line(message)}") }
@@ -132,18 +164,14 @@ fn main() -> u8 {
   options = cli.read<Options>("treeline") catch e { return cli.report(e) }
   var file = file_for(options) catch e { return io.report(1, "treeline: {e}") }
   kept = file.open() catch trouble { return refuse(file, trouble.reason()) }
-  has_file = kept is not none
-  replaced_year = if options.new { kept?.mountain.year } else { none }
-  var app = match take kept {
-    some(snapshot) if not options.new => App.resume(snapshot)
-    else => App.new(options.seed else Random.below(1_000_000))
-  }
-
+  var (app, beginning) = choose_game(options, kept)
   if options.seed is some(seed) and seed != app.mountain.seed {
     return refuse(file, "the kept game has seed {app.mountain.seed}")
   }
 
-  run_on_screen(edit app, edit file, has_file, replaced_year) catch e {
-    io.report(1, "treeline: can't use the terminal: {e}")
+  outcome = run_on_screen(edit app, edit file, beginning) catch e {
+    return io.report(1, "treeline: can't use the terminal: {e}")
   }
+
+  report(outcome, file, app.mountain.year)
 }
