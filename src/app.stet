@@ -1,6 +1,7 @@
 // A game in progress, and what the player can do in it. This knows nothing about the screen.
 import ./mountain { Mountain, Plot }
 import ./prospects
+import ./seasons { Season }
 import ./snapshot { Snapshot }
 import ./spots { Spot, Step, lanes, steps }
 import ./units { altitude }
@@ -9,8 +10,6 @@ import ./weather { Weather }
 // `rings` shows the tree under the cursor, with the ring at this position chosen. `felling` asks
 // whether to fell that tree.
 pub type Screen = help | slope | rings(Size) | felling | quitting
-
-pub type Season = winter | summer
 
 // `lifted` is a rock that the player has chosen to move. It stays where it is until they set it
 // down, so it can't be lost. `notice` says what has just happened. `take_backs` counts the jobs

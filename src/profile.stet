@@ -2,11 +2,10 @@
 // is a little clear, so that what it shelters shows through.
 import shading
 import extra/tui { Frame, Style }
-import ./app { Season }
 import ./figures { Foot, Look }
 import ./mountain { Mountain }
 import ./picture { Paint, Picture, paint }
-import ./seasons { Site }
+import ./seasons { Season, Site }
 import ./spots { Lane, Spot, Step, steps }
 
 // Summer is drawn on this day, when a drift that's still there has begun to cost a seedling dearly.

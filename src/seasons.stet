@@ -1,6 +1,8 @@
 // What a winter takes from one shoot, and what a summer gives it. Lengths are in millimeters.
 must only panic explicitly
 
+pub type Season = winter | summer
+
 pub type Length = Int where 0 <= it <= 10_000
 
 // The force of the wind, where 100 is a usual winter on the bare summit.

@@ -2,8 +2,8 @@
 // snapshot in Stet's binary format, and a CRC-32 of both.
 import bytes { Bytes }
 import crc
-import ./app { Season }
 import ./mountain { Mountain }
+import ./seasons { Season }
 import ./spots { Spot }
 
 // Later versions have to read this and every type in it, so saved/ has a record of them.
