@@ -1,11 +1,10 @@
 // A game in progress, and what the player can do in it. This knows nothing about the screen.
 import ./mountain { Mountain, Plot }
+import ./news
 import ./prospects
 import ./seasons { Season }
 import ./snapshot { Snapshot }
 import ./spots { Spot, Step, lanes, steps }
-import ./units { altitude }
-import ./weather { Weather }
 
 // `rings` shows the tree under the cursor, with the ring at this position chosen. `felling` asks
 // whether to fell that tree.
@@ -241,19 +240,21 @@ pub fn App.fell(edit self) {
   if @screen is not :felling { return }
   @screen = :slope
   @lifted = none
-  trees_before = @mountain.tree_line()
+  tree_line_before = @mountain.tree_line()
   @mountain.fell(@cursor) catch refusal {
     @notice = refusal.message
     return
   }
 
   @is_running = false
-  @report_work("You fell the tree.", trees_before)
+  @report_work("You fell the tree.", tree_line_before)
 }
 
-fn App.report_work(edit self, work: Str, trees_before: Step?) {
+fn App.report_work(edit self, work: Str, tree_line_before: Step?) {
   @notice = work
-  if tree_line_news(trees_before, @mountain.tree_line()) is some(news) { @notice.add(" {news}") }
+  if news.of_tree_line(tree_line_before, @mountain.tree_line()) is some(change) {
+    @notice.add(" {change}")
+  }
 }
 
 pub fn App.spare_tree(edit self) {
@@ -272,13 +273,13 @@ pub fn App.take_back(edit self) {
   claim mountain.keeps_all_but_latest_seed(was, @mountain.plots)
 
   if @lifted is not none { return @put_rock_back() }
-  trees_before = @mountain.tree_line()
+  tree_line_before = @mountain.tree_line()
   job = @mountain.take_back() catch refusal {
     @notice = refusal.message
     return
   }
 
-  (spot, news) = match job {
+  (spot, notice) = match job {
     :planted(spot, _, _) => (spot, "You take back the seed.")
     :moved_rock(from, _, _) => (from, "You put the rock back.")
     :felled(spot, _) => (spot, "The tree stands again.")
@@ -286,7 +287,7 @@ pub fn App.take_back(edit self) {
 
   @take_backs += 1
   @cursor = spot
-  @report_work(news, trees_before)
+  @report_work(notice, tree_line_before)
 }
 
 // These three are only here to be proved. An identical mountain has the same weather to come, and
@@ -356,7 +357,7 @@ pub fn App.pass_years(edit self, years: Size) {
       and (year < @mountain.year or @mountain.is_summit_forested())
   }
 
-  (soil_before, trees_before) = (@mountain.soil_line(), @mountain.tree_line())
+  (soil_line_before, tree_line_before) = (@mountain.soil_line(), @mountain.tree_line())
   had_summit = @summit_year is not none
   for _ in 0..years {
     @mountain.pass_year()
@@ -364,49 +365,17 @@ pub fn App.pass_years(edit self, years: Size) {
   }
 
   if @summit_year is some(year) and not had_summit {
-    @stop_for("The forest has reached the summit, after {year - mountain.first_year} years!")
-  } else if @mountain.soil_line() > soil_before {
-    @stop_for("There's new soil to plant in, up to {altitude(@mountain.soil_line())}.")
-  } else if tree_line_news(trees_before, @mountain.tree_line()) is some(news) {
-    @notice = news
+    @stop_for(news.of_win(year))
+  } else if @mountain.soil_line() > soil_line_before {
+    @stop_for(news.of_soil(@mountain.soil_line()))
+  } else if news.of_tree_line(tree_line_before, @mountain.tree_line()) is some(change) {
+    @notice = change
   } else {
-    @notice = "{@mountain.year - 1} had {weather_report(@mountain.last_weather)}."
+    @notice = news.of_weather(@mountain.year - 1, @mountain.last_weather)
   }
 }
 
-fn App.stop_for(edit self, news: Str) {
+fn App.stop_for(edit self, notice: Str) {
   @is_running = false
-  @notice = news
-}
-
-fn tree_line_news(before: Step?, now: Step?) -> Text? {
-  // Any change is news, whether or not there's a tree line before it or after.
-  claim (result is none) == (now == before)
-
-  if now == before { return none }
-  line = now else return "The tree line is lost."
-  verb = if before is some(was) and was > line { "falls back" } else { "rises" }
-  "The tree line {verb} to {altitude(line)}."
-}
-
-fn weather_report(weather: Weather) -> Text {
-  snow = match weather.snowfall {
-    ..85 => "little snow"
-    116.. => "heavy snow"
-    else => "the usual snow"
-  }
-
-  wind = match weather.storminess {
-    ..85 => "light winds"
-    131.. => "a great gale"
-    else => "steady winds"
-  }
-
-  summer = match weather.summer {
-    ..90 => "a short summer"
-    111.. => "a long summer"
-    else => "a fair summer"
-  }
-
-  "{snow}, {wind} and {summer}"
+  @notice = notice
 }
