@@ -1,4 +1,6 @@
 // A game in progress, and what the player can do in it. This knows nothing about the screen.
+part keeping
+
 import ./mountain { Mountain, Plot }
 import ./news
 import ./prospects
@@ -11,8 +13,8 @@ import ./spots { Spot, Step, lanes, steps }
 pub type Screen = help | slope | rings(Size) | felling | quitting
 
 // `lifted` is a rock that the player has chosen to move. It stays where it is until they set it
-// down, so it can't be lost. `notice` says what has just happened. `take_backs` counts the jobs
-// that have been taken back in this sitting.
+// down, so it can't be lost. `notice` says what has just happened. `mountain_changes` counts
+// those of this sitting.
 pub type App {
   pub readonly screen: Screen = :help,
   pub readonly season: Season = :winter,
@@ -22,7 +24,7 @@ pub type App {
   pub readonly is_running: Bool = false,
   pub readonly notice: Text = "",
   pub readonly summit_year: Int? = none,
-  take_backs: Size = 0,
+  mountain_changes: Size = 0,
 }
   // Only work and time change the mountain, so looking around or lifting a rock costs nothing.
   claim every method except [plant, lift_or_set_rock, set_rock, fell, take_back, pass_years] {
@@ -44,65 +46,18 @@ pub type App {
   }
   // No change to the mountain can hide from `revision`, even after several of them.
   claim every method {
-    if @take_backs == old @take_backs {
-      identical(@mountain, old @mountain) or has_moved_on(old @mountain, @mountain)
+    if @mountain_changes == old @mountain_changes {
+      identical(@mountain, old @mountain)
     } else {
-      @take_backs > old @take_backs
+      @mountain_changes > old @mountain_changes
     }
   }
   // A win is never taken back.
   claim every method { old @summit_year is none or @summit_year == old @summit_year }
 
-spec fn has_moved_on(was: Mountain, now: Mountain) -> Bool {
-  now.year > was.year
-    or (now.year == was.year and now.seeds_left + now.moves_left < was.seeds_left + was.moves_left)
-}
-
 pub fn App.new(seed: Int) -> App { App.at(Mountain.new(seed)) }
 
 pub fn App.at(take mountain: Mountain) -> App { App { cursor: first_seed_bed(mountain), mountain } }
-
-// The years are stopped, and no rock or question is in hand.
-pub fn App.resume(take snapshot: Snapshot) -> App {
-  claim result.screen is :slope and not result.is_running and result.lifted is none
-
-  Snapshot { mountain, cursor, season, summit_year } = take snapshot
-  notice = "Welcome back to {mountain.year}."
-  App { screen: :slope, mountain, cursor, season, summit_year, notice }
-}
-
-pub fn App.snapshot(self) -> Snapshot {
-  Snapshot { mountain: @mountain, cursor: @cursor, season: @season, summit_year: @summit_year }
-}
-
-pub proof fn resuming_restores_the_game(app: App) {
-  spec back = App.resume(app.snapshot())
-  claim identical(back.mountain, app.mountain)
-  claim back.cursor == app.cursor and back.season == app.season
-  claim back.summit_year == app.summit_year
-}
-
-// This changes whenever the snapshot does, and is much cheaper to make and to compare. The mountain
-// can't change without a year passing, a seed or a move being spent, or a job being taken back.
-pub data Revision {
-  year: Size,
-  work_left: Size,
-  take_backs: Size,
-  cursor: Spot,
-  season: Season,
-  summit_year: Int?,
-}
-
-pub fn App.revision(self) -> Revision {
-  Revision {
-    year: @mountain.year,
-    work_left: @mountain.seeds_left + @mountain.moves_left,
-    take_backs: @take_backs,
-    cursor: @cursor,
-    season: @season,
-    summit_year: @summit_year,
-  }
-}
 
 // Returns the highest spot where a seed would do well, or else the top of the soil.
 fn first_seed_bed(mountain: Mountain) -> Spot {
@@ -153,8 +108,13 @@ pub fn App.plant(edit self) {
   }
 
   @lifted = none
+  @mountain.plant(@cursor) catch refusal {
+    @notice = refusal.message
+    return
+  }
+
+  @mountain_changes += 1
   @notice = "You plant a seed."
-  @mountain.plant(@cursor) catch refusal { @notice = refusal.message }
 }
 
 pub fn App.lift_or_set_rock(edit self) {
@@ -193,6 +153,7 @@ fn App.lift_rock(edit self) {
 
 fn App.set_rock(edit self, from: Spot) {
   @mountain.move_rock(from, @cursor)
+  @mountain_changes += 1
   @lifted = none
   @notice = "You set the rock down."
 }
@@ -246,6 +207,7 @@ pub fn App.fell(edit self) {
     return
   }
 
+  @mountain_changes += 1
   @is_running = false
   @report_work("You fell the tree.", tree_line_before)
 }
@@ -285,7 +247,7 @@ pub fn App.take_back(edit self) {
     :felled(spot, _) => (spot, "The tree stands again.")
   }
 
-  @take_backs += 1
+  @mountain_changes += 1
   @cursor = spot
   @report_work(notice, tree_line_before)
 }
@@ -361,6 +323,7 @@ pub fn App.pass_years(edit self, years: Size) {
   had_summit = @summit_year is not none
   for _ in 0..years {
     @mountain.pass_year()
+    @mountain_changes += 1
     if @summit_year is none and @mountain.is_summit_forested() { @summit_year = @mountain.year }
   }
 

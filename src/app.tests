@@ -8,19 +8,6 @@ test "the cursor starts where a seed would do well" (seed: Int) {
   expect prospects.prospect(site) == :sheltered and app.mountain.seeds_left == 2
 }
 
-test "the revision changes when a seed is taken back and planted somewhere else" {
-  var app = App.new(1)
-  app.move_cursor(-steps, -lanes)
-  app.plant()
-  before = app.revision()
-
-  app.take_back()
-  app.move_cursor(10, 0)
-  app.plant()
-  app.move_cursor(-10, 0)
-  expect app.mountain.seeds_left == 2 and app.revision() != before
-}
-
 // There are only a few places, so that one piece of work often lands on another.
 type Place = Int where 0 <= it < 5
 type Deed = plant(Place) | move_rock(from: Place, to: Place) | fell(Place) | wait
