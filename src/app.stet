@@ -1,5 +1,5 @@
 // A game in progress, and what the player can do in it. This knows nothing about the screen.
-part keeping
+part keeping, no_trace
 
 import ./mountain { Mountain, Plot }
 import ./news
@@ -250,35 +250,6 @@ pub fn App.take_back(edit self) {
   @mountain_changes += 1
   @cursor = spot
   @report_work(notice, tree_line_before)
-}
-
-// These three are only here to be proved. An identical mountain has the same weather to come, and
-// the same earlier jobs, so they hold for each further take-back too.
-pub fn planting_leaves_no_trace(take app: App) -> ProofOnly<Bool> {
-  claim result
-
-  before = copy app.mountain
-  app.plant()
-  if app.mountain.seeds_left < before.seeds_left { app.take_back() }
-  proof_only(identical(app.mountain, before))
-}
-
-pub fn moving_leaves_no_trace(take app: App) -> ProofOnly<Bool> {
-  claim result
-
-  before = copy app.mountain
-  app.lift_or_set_rock()
-  if app.mountain.moves_left < before.moves_left { app.take_back() }
-  proof_only(identical(app.mountain, before))
-}
-
-pub fn felling_leaves_no_trace(take app: App) -> ProofOnly<Bool> {
-  claim result
-
-  before = copy app.mountain
-  app.fell()
-  if app.mountain.moves_left < before.moves_left { app.take_back() }
-  proof_only(identical(app.mountain, before))
 }
 
 pub fn App.open_rings(edit self) {
