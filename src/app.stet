@@ -1,4 +1,4 @@
-// A game in progress, and what the player can do in it. This knows nothing about the screen.
+// A game in progress, and what the player can do in it. view.stet has the keys and the drawing.
 part keeping, no_trace
 
 import ./mountain { Mountain, Plot }
@@ -8,15 +8,15 @@ import ./seasons { Season }
 import ./snapshot { Snapshot }
 import ./spots { Spot, Step, lanes, steps }
 
-// `rings` shows the tree under the cursor, with the ring at this position chosen. `felling` asks
-// whether to fell that tree.
-pub type Screen = help | slope | rings(Size) | felling | quitting
+// What the player is doing. In `rings` they're reading the tree under the cursor, with the ring at
+// this position chosen. In `felling` they've been asked whether to fell that tree.
+pub type Mode = help | slope | rings(Size) | felling | quitting
 
 // `lifted` is a rock that the player has chosen to move. It stays where it is until they set it
 // down, so it can't be lost. `notice` says what has just happened. `mountain_changes` counts
 // those of this sitting.
 pub type App {
-  pub readonly screen: Screen = :help,
+  pub readonly mode: Mode = :help,
   pub readonly season: Season = :winter,
   pub readonly mountain: Mountain,
   pub readonly cursor: Spot,
@@ -34,7 +34,7 @@ pub type App {
   claim every method except [fell, take_back, pass_years] {
     mountain.keeps_living_trees((old @mountain).plots, @mountain.plots)
   }
-  claim every method except [ask_to_fell] { @screen is not :felling or old @screen is :felling }
+  claim every method except [ask_to_fell] { @mode is not :felling or old @mode is :felling }
   // Work that takes a living tree leaves the years stopped, and only the player starts them.
   claim every method except [take_back, pass_years] {
     not @is_running or mountain.keeps_living_trees((old @mountain).plots, @mountain.plots)
@@ -164,9 +164,9 @@ pub fn App.put_rock_back(edit self) {
 
 pub fn App.ask_to_fell(edit self) {
   claim if @plot().has_living_tree() and @mountain.moves_left > 0 {
-    @screen is :felling
+    @mode is :felling
   } else {
-    @screen == old @screen
+    @mode == old @mode
   }
 
   claim @cursor == old @cursor and @lifted is none
@@ -178,14 +178,14 @@ pub fn App.ask_to_fell(edit self) {
   }
 
   @notice = ""
-  @screen = :felling
+  @mode = :felling
 }
 
 // Answers yes. It does nothing unless the question was asked.
 pub fn App.fell(edit self) {
   spec was = old @mountain
   spec plot = was.plot(old @cursor)
-  claim if old @screen is :felling and plot.has_living_tree() and was.moves_left > 0 {
+  claim if old @mode is :felling and plot.has_living_tree() and was.moves_left > 0 {
     @plot().is_felled(plot, was.year)
       and @mountain.moves_left == was.moves_left - 1
       and @mountain.seeds_left == was.seeds_left
@@ -195,11 +195,11 @@ pub fn App.fell(edit self) {
   }
 
   // One yes fells one tree.
-  claim @screen is not :felling
+  claim @mode is not :felling
   claim every i, other in was.plots { i == (old @cursor).index() or @mountain.plots[i] == other }
 
-  if @screen is not :felling { return }
-  @screen = :slope
+  if @mode is not :felling { return }
+  @mode = :slope
   @lifted = none
   tree_line_before = @mountain.tree_line()
   @mountain.fell(@cursor) catch refusal {
@@ -220,7 +220,7 @@ fn App.report_work(edit self, work: Str, tree_line_before: Step?) {
 }
 
 pub fn App.spare_tree(edit self) {
-  @screen = :slope
+  @mode = :slope
   @notice = "You leave the tree standing."
 }
 
@@ -261,20 +261,20 @@ pub fn App.open_rings(edit self) {
   if tree.age() == 0 {
     @notice = "This seedling hasn't lived a year yet, so it has no rings."
   } else {
-    @screen = :rings(tree.age() - 1)
+    @mode = :rings(tree.age() - 1)
   }
 }
 
 // Chooses a later or an earlier ring, and stops at the bark and the pith.
 pub fn App.move_through_rings(edit self, years: Int) {
-  if @screen is :rings(chosen) and @plot().cover is :tree(tree) {
-    @screen = :rings(max(min(chosen + years, tree.age() - 1), 0))
+  if @mode is :rings(chosen) and @plot().cover is :tree(tree) {
+    @mode = :rings(max(min(chosen + years, tree.age() - 1), 0))
   }
 }
 
-pub fn App.open_help(edit self) { @screen = :help }
-pub fn App.ask_to_quit(edit self) { @screen = :quitting }
-pub fn App.return_to_slope(edit self) { @screen = :slope }
+pub fn App.open_help(edit self) { @mode = :help }
+pub fn App.ask_to_quit(edit self) { @mode = :quitting }
+pub fn App.return_to_slope(edit self) { @mode = :slope }
 
 // The years run on by themselves until there's something new to do.
 pub fn App.start_or_stop(edit self) { @is_running = not @is_running }

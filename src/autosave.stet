@@ -44,7 +44,7 @@ pub fn Inbox.offer(edit self, app: App) {
 
   // The question of quitting says whether the file has the forest, so that's looked at again as the
   // question opens, and in due course if the player stays.
-  is_quitting = app.screen is :quitting
+  is_quitting = app.mode is :quitting
   if is_quitting == @was_quitting { return }
   @was_quitting = is_quitting
   if is_quitting { @save_afresh() } else { @request(:routine) }

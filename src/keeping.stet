@@ -7,11 +7,11 @@ pub fn App.snapshot(self) -> Snapshot {
 
 // The years are stopped, and no rock or question is in hand.
 pub fn App.resume(take snapshot: Snapshot) -> App {
-  claim result.screen is :slope and not result.is_running and result.lifted is none
+  claim result.mode is :slope and not result.is_running and result.lifted is none
 
   Snapshot { mountain, cursor, season, summit_year } = take snapshot
   notice = "Welcome back to {mountain.year}."
-  App { screen: :slope, mountain, cursor, season, summit_year, notice }
+  App { mode: :slope, mountain, cursor, season, summit_year, notice }
 }
 
 pub proof fn resuming_restores_the_game(app: App) {

@@ -39,7 +39,7 @@ pub fn show(edit app: App, status: Status, palette: ColorSupport = :true_color) 
 fn not_saved(trouble: Trouble) -> Text { "The forest isn't saved: {trouble.reason()}." }
 
 fn show_screen(edit app: App, status: Status, palette: ColorSupport) {
-  match app.screen {
+  match app.mode {
     :help => {
       help.show(app.mountain.seed, has_warning: status is :failed(_))
       handle_help_keys(edit app)

@@ -173,8 +173,8 @@ test "after a felling, no year passes until I pass one or start the years" (turn
     }
 
     for key in keys.chars {
-      if game.app.screen is :felling and key == 'y' { felled_in = game.app.mountain.year }
-      if game.app.screen is :slope and key is ' ' | 'r' { felled_in = none }
+      if game.app.mode is :felling and key == 'y' { felled_in = game.app.mountain.year }
+      if game.app.mode is :slope and key is ' ' | 'r' { felled_in = none }
       _ = game.press("{key}")
     }
 

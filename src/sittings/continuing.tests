@@ -112,7 +112,7 @@ test "leaving and coming back between any keys changes nothing" (seed: Int, inpu
   set_time_limit(120s)
   var stayed = Game.new(seed: seed), left = Game.new(seed: seed)
   for keys in ["HHHkkk"] + inputs.first_items(20).map(input => input.keys) + ["d"] {
-    if left.app.screen is :slope and left.app.lifted is none {
+    if left.app.mode is :slope and left.app.lifted is none {
       left.app = App.resume(snapshot.decode(left.saved()))
     }
 
