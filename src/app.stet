@@ -14,7 +14,7 @@ pub type Mode = help | slope | rings(Size) | felling | quitting
 
 // `lifted` is a rock that the player has chosen to move. It stays where it is until they set it
 // down, so it can't be lost. `notice` says what has just happened. `mountain_changes` counts
-// those of this sitting.
+// the times that the mountain has changed in this sitting.
 pub type App {
   pub readonly mode: Mode = :help,
   pub readonly season: Season = :winter,
