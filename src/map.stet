@@ -3,7 +3,7 @@ import colors { ColorSupport }
 import extra/tui { Color, Frame, Style }
 import ./mountain { Mountain, Plot }
 import ./prospects { Prospect }
-import ./spots { Spot, steps, summit }
+import ./spots { Spot, Step, steps, summit }
 import ./tree { Form }
 
 const key_width = 20
@@ -24,6 +24,16 @@ table tree_mark(form: Form) -> Mark {
 }
 
 const rock_mark = Mark { glyph: "●", color: :rgb(30, 28, 36) }
+const summit_mark = Mark { glyph: "^", color: :rgb(214, 110, 90) }
+const cursor_mark = Mark { glyph: "+", color: :rgb(255, 200, 40) }
+
+fn cover_mark(plot: Plot) -> Mark? {
+  match plot.cover {
+    :open => none
+    :rock => rock_mark
+    :tree(tree) => tree_mark(tree.form())
+  }
+}
 
 fn ground(has_soil: Bool, outlook: Prospect) -> Ground {
   match outlook {
@@ -54,8 +64,6 @@ fn ground(has_soil: Bool, outlook: Prospect) -> Ground {
   }
 }
 
-const cursor_style = Style { color: :rgb(255, 200, 40), background: :rgb(0, 0, 0), reverse: true }
-
 // `outlooks` has each spot's prospect.
 pub fn draw(
   edit frame: Frame,
@@ -64,40 +72,56 @@ pub fn draw(
   cursor: Spot,
   palette: ColorSupport,
 ) {
-  // With 16 colors, many terminals brighten what's bold, which can give it its ground's color.
-  can_be_bold = palette is not :ansi16
-  cell_width = max((frame.columns - key_width) / steps, 1)
-  left = max((frame.columns - key_width - steps * cell_width) / 2, 0)
+  layout = Layout.new(frame.columns)
   for index, plot in mountain.plots {
     spot = Spot.at(index)
-    under = ground(plot.has_soil, outlooks[index])
-    cover = cover_mark(plot)
-    column = left + spot.step * cell_width
-    if spot == cursor {
-      frame.put(column, spot.lane, (cover?.glyph else "+").pad_end(cell_width), cursor_style)
+    cell = if spot == cursor {
+      cursor_cell(plot)
     } else {
-      is_summit_scree = spot.step >= summit and not plot.has_soil
-      mark = cover else if is_summit_scree { summit_mark } else { under.mark }
-      style = Style {
-        color: mark.color,
-        background: under.background,
-        bold: can_be_bold and cover is not none,
-      }
-
-      frame.put(column, spot.lane, mark.glyph + " ".repeat(cell_width - 1), style)
+      plot_cell(plot, spot.step, outlooks[index], palette)
     }
+
+    text = cell.glyph.pad_end(layout.cell_width)
+    frame.put(layout.column_of(spot.step), spot.lane, text, cell.style)
   }
 
-  draw_key(edit frame, left + steps * cell_width + 1)
+  draw_key(edit frame, layout.key_column())
 }
 
-const summit_mark = Mark { glyph: "^", color: :rgb(214, 110, 90) }
+// The cells are as wide as there's room for, and the map and its key are centered together.
+data Layout { left: Int, cell_width: Int }
 
-fn cover_mark(plot: Plot) -> Mark? {
-  match plot.cover {
-    :open => none
-    :rock => rock_mark
-    :tree(tree) => tree_mark(tree.form())
+fn Layout.new(columns: Int) -> Layout {
+  room = columns - key_width
+  cell_width = max(room / steps, 1)
+  Layout { left: max((room - steps * cell_width) / 2, 0), cell_width }
+}
+
+fn Layout.column_of(self, step: Step) -> Int { @left + step * @cell_width }
+fn Layout.key_column(self) -> Int { @left + steps * @cell_width + 1 }
+
+data Cell { glyph: Str, style: Style }
+
+fn Mark.on(self, background: Color, bold: Bool = false) -> Cell {
+  Cell { glyph: @glyph, style: Style { color: @color, background, bold } }
+}
+
+fn plot_cell(plot: Plot, step: Step, outlook: Prospect, palette: ColorSupport) -> Cell {
+  under = ground(plot.has_soil, outlook)
+  match cover_mark(plot) {
+    some(cover) => cover.on(under.background, bold: can_be_bold(palette))
+    none if step >= summit and not plot.has_soil => summit_mark.on(under.background)
+    none => under.mark.on(under.background)
+  }
+}
+
+// With 16 colors, many terminals brighten what's bold, which can give it its ground's color.
+fn can_be_bold(palette: ColorSupport) -> Bool { palette is not :ansi16 }
+
+fn cursor_cell(plot: Plot) -> Cell {
+  Cell {
+    glyph: cover_mark(plot)?.glyph else cursor_mark.glyph,
+    style: Style { color: cursor_mark.color, background: :rgb(0, 0, 0), reverse: true },
   }
 }
 
