@@ -125,28 +125,54 @@ fn cursor_cell(plot: Plot) -> Cell {
   }
 }
 
-// Two columns are one entry short, so the three with the shortest names share the last row.
-fn draw_key(edit frame: Frame, left: Int) {
-  for row, form in Form.all.filter(form => form is not :mat) {
-    draw_key_entry(edit frame, left, row, on_snow(tree_mark(form)), form.name)
-  }
+data KeyEntry { sample: Cell, name: Str }
 
-  scree = ground(false, :exposed)
-  var grounds = Prospect.all.map(outlook => (ground(true, outlook), outlook.label))
-  grounds.push((scree, "scree"))
-  grounds.push((Ground { ..scree, mark: summit_mark }, "summit"))
-  for row, (sample, name) in grounds { draw_key_entry(edit frame, left + 11, row, sample, name) }
+const dim = Style { dim: true }
+const snow = ground(true, :late)
+const scree = ground(false, :exposed)
 
-  last_row = grounds.size
-  draw_key_entry(edit frame, left, last_row, on_snow(tree_mark(:mat)), Form.mat.name)
-  draw_key_entry(edit frame, left + 6, last_row, on_snow(rock_mark), "rock")
-  frame.put(left + 13, last_row, "→ wind", Style { dim: true })
+fn tree_entry(form: Form) -> KeyEntry { entry(tree_mark(form), snow, form.name) }
+
+fn soil_entry(outlook: Prospect) -> KeyEntry {
+  soil = ground(true, outlook)
+  entry(soil.mark, soil, outlook.label)
 }
 
-fn on_snow(mark: Mark) -> Ground { Ground { ..ground(true, :late), mark } }
+fn entry(mark: Mark, under: Ground, name: Str) -> KeyEntry {
+  KeyEntry { sample: mark.on(under.background), name }
+}
 
-fn draw_key_entry(edit frame: Frame, column: Int, row: Int, sample: Ground, name: Str) {
-  style = Style { color: sample.mark.color, background: sample.background }
-  frame.put(column, row, sample.mark.glyph, style)
-  frame.put(column + 2, row, name, Style { dim: true })
+// The key has two columns, and then a row that the shortest entries share with the wind.
+const key_pairs = [
+  (tree_entry(:seedling), soil_entry(:exposed)),
+  (tree_entry(:flag), soil_entry(:sheltered)),
+  (tree_entry(:sapling), soil_entry(:late)),
+  (tree_entry(:tall), soil_entry(:buried)),
+  (tree_entry(:snag), entry(scree.mark, scree, "scree")),
+  (tree_entry(:stump), entry(summit_mark, scree, "summit")),
+]
+
+const key_last_row = [tree_entry(:mat), entry(rock_mark, snow, "rock")]
+
+fn draw_key(edit frame: Frame, left: Int) {
+  widest = key_pairs.map(((first, _)) => first.width()).max() else panic("the key has entries")
+  for row, (first, second) in key_pairs {
+    first.draw(edit frame, left, row)
+    second.draw(edit frame, left + widest + 1, row)
+  }
+
+  var column = left
+  for last in key_last_row {
+    last.draw(edit frame, column, key_pairs.size)
+    column += last.width() + 1
+  }
+
+  frame.put(column, key_pairs.size, "→ wind", dim)
+}
+
+fn KeyEntry.width(self) -> Int { 2 + @name.size }
+
+fn KeyEntry.draw(self, edit frame: Frame, column: Int, row: Int) {
+  frame.put(column, row, @sample.glyph, @sample.style)
+  frame.put(column + 2, row, @name, dim)
 }

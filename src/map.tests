@@ -92,6 +92,13 @@ test "the map's key has every mark, on the smallest screen" {
   ]
 }
 
+test "the key names every form of tree and every prospect" {
+  var frame = Frame.new((key_width, spots.lanes))
+  draw_key(edit frame, 0)
+  expect Form.all.all(form => frame.text().contains(form.name))
+  expect Prospect.all.all(outlook => frame.text().contains(outlook.label))
+}
+
 test "each cell of the map shows its own spot" {
   var game = Game.on(forester.play(1, each(0, 100, 200), working_years: 10))
   rows = map_rows(game.press("").lines()).map(line => line.char_list())
