@@ -19,11 +19,11 @@ const snow_shadow = paint(196, 212, 238)
 const stone = paint(92, 90, 100)
 const bedrock = paint(46, 44, 54)
 
-data Palette { zenith: Paint, horizon: Paint, far_range: Paint, soil: Paint }
+data Paints { zenith: Paint, horizon: Paint, far_range: Paint, soil: Paint }
 
-table palette(season: Season) -> Palette {
-  :winter => Palette { zenith: paint(96, 124, 176), horizon: paint(236, 204, 190), far_range: paint(132, 140, 178), soil: paint(112, 84, 54) }
-  :summer => Palette { zenith: paint(84, 146, 220), horizon: paint(206, 228, 240), far_range: paint(128, 160, 190), soil: paint(112, 156, 66) }
+table paints_for(season: Season) -> Paints {
+  :winter => Paints { zenith: paint(96, 124, 176), horizon: paint(236, 204, 190), far_range: paint(132, 140, 178), soil: paint(112, 84, 54) }
+  :summer => Paints { zenith: paint(84, 146, 220), horizon: paint(206, 228, 240), far_range: paint(128, 160, 190), soil: paint(112, 156, 66) }
 }
 
 // `scale` is the pixels in a step. The camera keeps `center` in the middle, with its ground at
@@ -60,15 +60,15 @@ pub fn draw(
   season: Season,
   time: Duration,
 ) {
-  colors = palette(season)
-  var picture = Picture.new(frame.columns, frame.rows, colors.horizon)
+  paints = paints_for(season)
+  var picture = Picture.new(frame.columns, frame.rows, paints.horizon)
   camera = Camera.new(picture, cursor.step)
-  draw_distance(edit picture, camera, colors)
+  draw_distance(edit picture, camera, paints)
 
   // The next lane stands behind this one, in the haze.
   if cursor.moved(0, -1) is some(behind) {
     offset = Camera { ..camera, middle: camera.middle + camera.scale / 2 }
-    haze = Look.silhouette(colors.far_range.mix(bedrock, 0.2))
+    haze = Look.silhouette(paints.far_range.mix(bedrock, 0.2))
     draw_covers(edit picture, offset, mountain, behind.lane, haze)
   }
 
@@ -80,7 +80,7 @@ pub fn draw(
   draw_covers(edit picture, camera, mountain, cursor.lane, figures.natural)
   for x, depth in depths {
     draw_snow(edit picture, camera, x, depth, opacity: 0.3)
-    draw_ground(edit picture, camera, x, mountain, cursor.lane, colors)
+    draw_ground(edit picture, camera, x, mountain, cursor.lane, paints)
     spot = nearest_spot(camera.step_at(x), cursor.lane)
     if season is :winter {
       draw_blowing_snow(edit picture, x, camera.slope_at(x) + depth, sites[spot.index()].wind, time)
@@ -98,10 +98,10 @@ pub fn draw(
 }
 
 // The far ranges sink as the camera climbs.
-fn draw_distance(edit picture: Picture, camera: Camera, colors: Palette) {
+fn draw_distance(edit picture: Picture, camera: Camera, paints: Paints) {
   height = F64(picture.height)
   for y in 0..picture.height {
-    sky = colors.horizon.mix(colors.zenith, F64(y / 2 * 2) / height * 1.3 - 0.3)
+    sky = paints.horizon.mix(paints.zenith, F64(y / 2 * 2) / height * 1.3 - 0.3)
     for x in 0..picture.width { picture.blend(x, y, sky) }
   }
 
@@ -109,7 +109,7 @@ fn draw_distance(edit picture: Picture, camera: Camera, colors: Palette) {
     along = F64(x + camera.center) / F64(camera.scale)
     peaks = 0.3 * noise(along / 3.0) + 0.08 * noise(along * 1.1)
     top = (height * (0.4 + peaks - 0.004 * F64(camera.center))).round()
-    picture.fill_column(x, 0.0, top, colors.far_range)
+    picture.fill_column(x, 0.0, top, paints.far_range)
     picture.fill_column(x, top - (height * (peaks - 0.16) * 0.7).round(), top, snow_shadow, 0.45)
   }
 }
@@ -185,11 +185,11 @@ fn draw_ground(
   x: Int,
   mountain: Mountain,
   lane: Lane,
-  colors: Palette,
+  paints: Paints,
 ) {
   ground = camera.ground_at(x)
   has_soil = mountain.plot(nearest_spot(camera.step_at(x), lane)).has_soil
-  crust = (if has_soil { colors.soil } else { stone }).mix(bedrock, 0.3 * camera.grain(x))
+  crust = (if has_soil { paints.soil } else { stone }).mix(bedrock, 0.3 * camera.grain(x))
   picture.fill_column(x, 0.0, ground, crust)
   picture.fill_column(x, 0.0, ground - 1.0 - camera.grain(x).round(), bedrock)
 }
