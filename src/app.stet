@@ -63,8 +63,7 @@ pub fn App.at(take mountain: Mountain) -> App { App { cursor: first_seed_bed(mou
 fn first_seed_bed(mountain: Mountain) -> Spot {
   outlooks = prospects.outlooks(mountain)
   for index, plot in reverse mountain.plots {
-    is_good = plot.has_soil and plot.is_free() and outlooks[index] is :sheltered
-    if is_good { return Spot.at(index) }
+    if plot.can_take_seed() and outlooks[index] is :sheltered { return Spot.at(index) }
   }
 
   Spot { step: mountain.soil_line(), lane: lanes / 2 }

@@ -26,7 +26,7 @@ pub const rock_height = 450
 
 const shortest_lifespan = 300
 const longest_lifespan = 500
-const years_as_snag = 40
+const most_years_to_rot = 40
 
 // At these ages, a tree's fallen needles have made soil for this many steps in its lee. Seeds only
 // take in soil, so each generation has to wait for the one before it. The second reach is past the
@@ -149,6 +149,7 @@ fn Cover.is_free(self) -> Bool {
 }
 
 pub fn Plot.is_free(self) -> Bool { @cover.is_free() }
+pub fn Plot.can_take_seed(self) -> Bool { @has_soil and @is_free() }
 
 fn Plot.fence(self) -> Fence {
   match @cover {
@@ -294,7 +295,7 @@ fn Plot.live_year(edit self, year: Size, site: Site) {
 
   // A snag or a stump stands for about as long as it lived, up to a point, and then it rots away.
   years_dead = year - (tree.first_year + tree.age())
-  if years_dead > min(tree.age(), years_as_snag) { @cover = :open }
+  if years_dead > min(tree.age(), most_years_to_rot) { @cover = :open }
 }
 
 fn Mountain.spread(edit self) {

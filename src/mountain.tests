@@ -236,7 +236,7 @@ test "a rock can be moved twice a year, to anywhere that's free" {
   expect mountain.move_rock(at(5), at(6)) fails :tree_in_the_way
   mountain.move_rock(at(5), at(59))
   mountain.move_rock(at(59), at(2))
-  expect mountain.move_rock(at(2), at(3)) fails :no_moves
+  expect mountain.move_rock(at(2), at(3)) fails :no_moves_for_rock
   expect mountain.plots.find_where(plot => plot.cover is :rock) == at(2).index()
 }
 
@@ -271,7 +271,7 @@ test "fellings and rocks share the year's two moves" {
   mountain.fell(at(0))
   if each(true, false) { mountain.fell(at(1)) } else { mountain.move_rock(at(5), at(4)) }
   rock = Spot.at(mountain.plots.find_where(plot => plot.cover is :rock) else panic("it has one"))
-  expect mountain.move_rock(rock, at(3)) fails :no_moves
+  expect mountain.move_rock(rock, at(3)) fails :no_moves_for_rock
   expect mountain.fell(at(6)) fails :no_moves_to_fell
   expect mountain.fell(at(0)) fails :no_tree and mountain.seeds_left == 1
 

@@ -84,7 +84,7 @@ pub fn draw(
     spot = nearest_spot(camera.step_at(x), cursor.lane)
     if season is :winter {
       draw_blowing_snow(edit picture, x, camera.slope_at(x) + depth, sites[spot.index()].wind, time)
-    } else if depth < 0.5 and mountain.plot(spot).has_soil and mountain.plot(spot).is_free() {
+    } else if depth < 0.5 and mountain.plot(spot).can_take_seed() {
       draw_flower(edit picture, camera, x)
     }
   }

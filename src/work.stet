@@ -8,16 +8,16 @@ pub type Job =
   | moved_rock(from: Spot, to: Spot, was: Cover)
   | felled(spot: Spot, was: Cover)
 
-pub table Refusal  | message: Str {
-  no_seeds         | "You have no seeds left this year."
-  no_moves         | "You can't move any more rocks this year."
-  no_moves_to_fell | "You have no moves left this year to fell it with."
-  no_soil          | "There's no soil here yet. It forms uphill of trees that have lived for 30 years."
-  no_rock          | "There's no rock here."
-  no_tree          | "There's no living tree here."
-  no_work          | "There's no work to take back this year."
-  rock_in_the_way  | "There's a rock in the way."
-  tree_in_the_way  | "There's a living tree in the way."
+pub table Refusal   | message: Str {
+  no_seeds          | "You have no seeds left this year."
+  no_moves_for_rock | "You can't move any more rocks this year."
+  no_moves_to_fell  | "You have no moves left this year to fell it with."
+  no_soil           | "There's no soil here yet. It forms uphill of trees that have lived for 30 years."
+  no_rock           | "There's no rock here."
+  no_tree           | "There's no living tree here."
+  no_work           | "There's no work to take back this year."
+  rock_in_the_way   | "There's a rock in the way."
+  tree_in_the_way   | "There's a living tree in the way."
 }
 
 pub fn Mountain.plant(edit self, spot: Spot) {
@@ -46,7 +46,7 @@ pub fn Mountain.plant(edit self, spot: Spot) {
 // Fails unless there's a rock here that could be moved this year.
 pub fn Mountain.check_lift(self, spot: Spot) {
   if @plot(spot).cover is not :rock { fail Refusal.no_rock }
-  if @moves_left == 0 { fail Refusal.no_moves }
+  if @moves_left == 0 { fail Refusal.no_moves_for_rock }
 }
 
 pub fn Mountain.move_rock(edit self, from: Spot, to: Spot) {

@@ -18,8 +18,7 @@ fn frontier(mountain: Mountain) -> List<Spot> {
 fn seed_beds(mountain: Mountain, wanted: Prospect) -> List<Spot> {
   outlooks = prospects.outlooks(mountain)
   frontier(mountain).filter(spot => {
-    plot = mountain.plot(spot)
-    plot.has_soil and plot.is_free() and outlooks[spot.index()] == wanted
+    mountain.plot(spot).can_take_seed() and outlooks[spot.index()] == wanted
   })
 }
 
@@ -86,8 +85,7 @@ pub fn with_ribbon_below_summit(seed: Int) -> Mountain {
 fn plant_green_spots(edit mountain: Mountain, lowest: Int, highest: Int) {
   for index, outlook in prospects.outlooks(mountain) {
     spot = Spot.at(index)
-    plot = mountain.plot(spot)
-    is_green = plot.has_soil and plot.is_free() and outlook is :sheltered
+    is_green = mountain.plot(spot).can_take_seed() and outlook is :sheltered
     if is_green and lowest <= spot.step <= highest and mountain.seeds_left > 0 {
       mountain.plant(spot)
     }

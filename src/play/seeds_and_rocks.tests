@@ -5,7 +5,7 @@ import ../helpers/screens { advice_line, at }
 test "p plants a seed, or says why it can't" {
   var game = Game.new()
   expect game.press("LLp").contains("no soil here")
-  game.go_to(game.highest(plot => plot.has_soil and plot.is_free()))
+  game.go_to(game.highest(plot => plot.can_take_seed()))
   screen = game.press("p")
   expect screen.contains("Seedling, 0.08 m, 0 rings") and screen.contains("Seeds ●●○")
   expect game.press("p").contains("living tree in the way")
