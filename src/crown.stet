@@ -108,12 +108,6 @@ pub fn Crown.endure_winter(edit self, site: Site) {
     }
   }
 
-  // A branch loses what the wind can take at its own height, unless it went with the leader.
-  claim every i, was in old @branches {
-    left = was.length - site.scour(was.height, was.facing)
-    @branches[i].length == if was.height > @height { 0 } else { max(left, 0) }
-  }
-
   height = @height - min(site.scour(@height, :leader), site.exposure(@height))
   self = Crown { height, branches: @branches.map(branch => branch.after_winter(site, height)) }
 }

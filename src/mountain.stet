@@ -232,10 +232,8 @@ pub fn Mountain.pass_year(edit self) {
   claim @seeds_left == seeds_per_year and @moves_left == moves_per_year
   claim @jobs.is_empty()
 
-  // Each tree that was alive is still there, with the rings that it had and one more.
-  claim every i, plot in old @plots { has_one_more_ring(plot, @plots[i]) }
-
   // The year has new weather, and each tree has lived through what that brought to its own spot.
+  // So each that was alive is still there, with the rings that it had and one more.
   claim Climate.next_year.calls.size == 1 and Climate.next_year.calls[0].result == @last_weather
   claim every i, site in (old self).sites(@last_weather) {
     has_lived_year((old @plots)[i], @plots[i], site)
@@ -259,15 +257,6 @@ pub fn Mountain.pass_year(edit self) {
   @seeds_left = seeds_per_year
   @moves_left = moves_per_year
   @jobs.clear()
-}
-
-spec fn has_one_more_ring(before: Plot, after: Plot) -> Bool {
-  if before.cover is :tree(was) and was.is_alive() {
-    after.cover is :tree(now)
-      and now.first_year == was.first_year
-      and now.rings.size == was.rings.size + 1
-      and was.rings.is_prefix_of(now.rings)
-  }
 }
 
 spec fn has_lived_year(before: Plot, after: Plot, site: Site) -> Bool {

@@ -89,6 +89,7 @@ pub spec fn Tree.has_lived_year(self, was: Tree, site: Site) -> Bool {
     and @rings.size == was.rings.size + 1
     and was.rings.is_prefix_of(@rings)
     and @rings[was.rings.size].is_record_of(was.crown, in_spring, site)
+    and @first_year == was.first_year
     and @lifespan == was.lifespan
     and @has_due_fate(in_spring)
 }
