@@ -152,13 +152,15 @@ const key_pairs = [
   (tree_entry(:stump), entry(summit_mark, scree, "summit")),
 ]
 
+const first_column_width =
+  key_pairs.map(((first, _)) => first.width()).max() else panic("the key has entries")
+
 const key_last_row = [tree_entry(:mat), entry(rock_mark, snow, "rock")]
 
 fn draw_key(edit frame: Frame, left: Int) {
-  widest = key_pairs.map(((first, _)) => first.width()).max() else panic("the key has entries")
   for row, (first, second) in key_pairs {
     first.draw(edit frame, left, row)
-    second.draw(edit frame, left + widest + 1, row)
+    second.draw(edit frame, left + first_column_width + 1, row)
   }
 
   var column = left
