@@ -1,14 +1,34 @@
 # Raising the Tree Line
 
-A game for the terminal. Coax a forest up a windy mountain, using each generation of stunted trees to catch the snow that shelters the next, until a tree 2 m tall stands on the summit. With care, that takes a little over two centuries.
+This is a game for the terminal, in which you coax a forest up a windy mountain. The wind scours any shoot that sticks out of the winter snow. A drift protects a seedling, but one that lasts too long leaves it no summer. Each year you plant a few seeds and move a few rocks, so that each generation of stunted trees catches the snow that shelters the next.
+
+You win when a tree 2 m tall stands on the summit. With care, that takes a little over two centuries.
+
+## A first game
+You need a terminal of at least 80 columns by 22 rows, and the game looks best in full color. Build it and start it from this folder:
 
     stet build
+    tmp/main --seed 1 --game tmp/first
+
+1. The game opens on its help. Press Enter to go to the mountain, where the cursor is on a good spot at 3,140 m.
+2. Press `p`. The screen says "You plant a seed."
+3. Press `d` twice, to pass two decades. The top line now begins "Year 2020".
+4. Press Enter to read your tree's rings. Above and below the pictures of its wood, the screen says:
+
+       Mat, 0.86 m, 20 rings, growing since 2000
+
+       2019, ring 20: 1.38 mm, a fair year.
+       Snow 0.31 m. Wind took 5% of its branches. Its tip had 99 days uncovered.
+
+5. Press the left arrow for the year before, which is "2018, ring 19: 1.62 mm, a good year."
+6. Press Enter to go back, and then `q` and `y` to quit. The game prints "Saved the year 2020 in tmp/first."
+
+The same command now brings you back to 2020. There are other ways to start, too:
+
     tmp/main             # a random mountain, or the forest that you left on it
     tmp/main --seed 7    # mountain 7, which has a kept game of its own
     tmp/main --game a    # the game that's kept in the file a
     tmp/main --new       # begin again
-
-It needs a terminal of at least 80 by 22, and looks best in full color.
 
 ## Playing
 The map shows the whole mountain from above, with the snow of a usual winter. The picture over it shows the cursor's lane from the side. The wind blows uphill, from the left.
@@ -52,7 +72,25 @@ If a save fails, play goes on and it keeps trying. The top line of the screen sa
 2. The file can't be read, isn't a saved game, or is damaged. `--new` doesn't override that, so move the file away or name another.
 3. `--seed` differs from the kept game's, without `--new`. The line gives the kept seed.
 
-## What's proved
+## Known limits
+- A link that leads out of the `treeline` folder prints an extra, technical line before its refusal. Quitting on a full disk can print such a line too.
+- A link in that folder doesn't work if it leads into a missing folder, or ends in a slash. It may be reported as "another file has taken its place".
+- If another file does take the game's place during play, the game leaves that file alone, and isn't saved. Moving the file away lets the forest be saved.
+
+## What's proved, and what's only tested
+A rule that's proved has been checked by the compiler for every possible game. One that's tested has only been tried on some.
+
+In short, these rules are **proved**:
+- Every living tree has exactly one ring for each year that it has lived, even a year with no growth, and later years never change a ring.
+- Winter shortens every branch that sticks out of the snow, and no other. A branch's summer growth follows from the days that it was uncovered.
+- You have three seeds and two moves a year. No rock appears or vanishes, and work that you take back straight away leaves no trace.
+- A kept game with any one byte changed is refused.
+
+The keys, all that's drawn, the map's advice, the exact snow and wind, the game's balance, and getting a game safely to the disk and back are **only tested**.
+
+The rest of this page has the details, which you don't need in order to play. To check them, run `stet prove --thorough`, and then `stet test --thorough --scripts`.
+
+### What's proved
 **Rings**
 - Every living tree has exactly one ring for each year from its first until now, whether or not it grew. Each year adds one ring to every tree that began it alive, and changes none of its earlier rings. A stump has exactly the rings that its tree had, one for each year before the felling. A dead tree or a stump stays as it was until it's due to rot, unless you replace it or take back its felling.
 - Each new ring is true: it has that year's snow, the days that the tip was uncovered, the share of the branches that the wind took, and the width that follows from those branches' days and losses. It shows damage exactly when a branch stuck out, and it's empty if the tip had no growing day.
@@ -84,22 +122,19 @@ If a save fails, play goes on and it keeps trying. The top line of the screen sa
 - Once `--new` asks whether to give up a kept game, nothing is saved unless you say yes. Finding that game, leaving it untouched until the question is asked, and which keys mean yes are only tested.
 - A game is only ever saved inside the library's call that takes over the terminal. That this goes no further when the terminal can't be used is only tested.
 
-**Crashes.** In the modules for the seasons, crowns, trees, drifts, weather and mountain, no index, division or sum can fail, and no length, wind or count of days can leave its range. That leaves out the count of years, and the check that the mountain has some soil.
+**Crashes.** In the modules for the seasons, crowns, trees, drifts, weather and mountain, no index, division or sum can fail, and no length, wind or count of days can leave its range. That leaves out the count of years, and the check that the mountain has some soil. In all other code, which includes moving between spots and drawing, the indexes and sums that the compiler can't prove are checked as the game runs.
 
-## Where the proofs stop
-These are only tested:
-- The constants, which the claims share with the code, such as three seeds, 30 days or the rate of the thaw.
-- How many millimeters the wind takes at a given height, how long a full branch is (it's proved to be at least 15 cm), and how much snow a given crown stops.
-- Each spot's exact snow and wind within those bounds, and so how far a drift or a calm reaches.
-- How the weather varies, how the mountain is first made, when trees spread and make soil, and the shapes that they take.
-- That a stump catches no snow, calms no wind and makes no soil or seedlings.
-- That the cursor and the years wait while the question of felling is open.
-- Where `u` takes the cursor, that it does nothing on the other screens, and that a file whose record of work doesn't match its mountain is refused. Generated games with take-backs, some over several sittings, are compared with games that never had that work.
-- That a win in the middle of a decade is dated to its first year. It's only proved to be dated within that decade.
-- What a bad ring blames. Tests work the year out again without each of the wind, the snow and the cold.
-- The map's advice. Tests compare each free spot's color, and its mark or its line of advice, with what a seed gets when it's really planted there.
-- The keys, the news and all that's drawn. Tests compare the map's cells and the rings' figures with the mountain, the chart's dates with its bars, the lines on a trunk's cut face with its caption, and the side view's rock, snow and soil with the cursor's spot. The side view's trees have only a few examples. Each mark is tried on each ground in full color, 256 colors and 16, to see that it shows.
-- When and where the game is saved, the warnings, the refusals, and that only one copy plays a game. Tests run several copies on a simulated machine, with kills, power cuts and a failing disk, and check that the file is a game that was really had. They reach a game by generated chains of links, suspend it between generated keys, and try each way of leaving on a slow or a full disk. A script closes, suspends and kills the built program. A file from the first version, and one with work to take back, are kept for later versions to open.
-- The game's balance. Whole games on generated mountains test that careful play reaches the summit within three centuries, and that five centuries of waiting don't. Thousands of years of waiting sometimes do. One game tests that felling can rescue a summit that a ribbon has buried.
-
-In all other code, which includes moving between spots and drawing, the indexes and sums that the compiler can't prove are checked as the game runs.
+### What's only tested
+- The claims share constants with the code, such as three seeds, 30 days or the rate of the thaw, so only tests check their values.
+- Tests check how many millimeters the wind takes at a given height, how long a full branch is (it's proved to be at least 15 cm), and how much snow a given crown stops.
+- Tests check each spot's exact snow and wind within the proved bounds, and so how far a drift or a calm reaches.
+- Tests check how the weather varies, how the mountain is first made, when trees spread and make soil, and the shapes that they take.
+- Tests check that a stump catches no snow, calms no wind and makes no soil or seedlings.
+- Tests check that the cursor and the years wait while the question of felling is open.
+- Tests check where `u` takes the cursor, that it does nothing on the other screens, and that a file whose record of work doesn't match its mountain is refused as damaged. Generated games with take-backs, some over several sittings, are compared with games that never had that work.
+- Tests check that a win in the middle of a decade is dated to its own year. It's only proved to be dated within that decade.
+- To check what a bad ring blames, tests work the year out again without each of the wind, the snow and the cold.
+- To check the map's advice, tests compare each free spot's color, and its mark or its line of advice, with what a seed gets when it's really planted there.
+- The keys, the news and all that's drawn are only tested. Tests compare the map's cells and the rings' figures with the mountain, the chart's dates with its bars, the lines on a trunk's cut face with its caption, and the side view's rock, snow and soil with the cursor's spot. The side view's trees have only a few examples. Each mark is tried on each ground in full color, 256 colors and 16, to see that it shows.
+- Tests check when and where the game is saved, the warnings, the refusals, and that only one copy plays a game. They run several copies on a simulated machine, with kills, power cuts and a failing disk, and check that the file is a game that was really had. They reach a game by generated chains of links, suspend it between generated keys, and try each way of leaving on a slow or a full disk. A script closes, suspends and kills the built program. A file from the first version, and one with work to take back, are kept for later versions to open.
+- Whole games on generated mountains test that careful play reaches the summit within three centuries, and that five centuries of waiting don't. Thousands of years of waiting sometimes do. One game tests that felling can rescue a summit that a ribbon has buried.

@@ -1,11 +1,28 @@
 // Leaving a game, and coming back to it.
 import unix
-import server/scenarios
+import server/scenarios { write_file }
 import ../app { App }
 import ../helpers/games { Game, Input }
 import ../helpers/screens { at, keys_to }
 import ../helpers/sittings { begin, contents, kept, on_machine, resume }
 import ../snapshot
+
+test "the first game in README.md runs as it's shown there" with scenarios {
+  on_machine(scene: () => {
+    write_file("tmp/main", "")  // Building makes that folder.
+    game = begin("--seed 1 --game tmp/first")
+    game.press("", "3,140 m: Soil")
+    game.press("p", "You plant a seed.")
+    game.press("dd", "Year 2020")
+    game.press("\r", "Mat, 0.86 m, 20 rings, growing since 2000")
+    game.press("", "2019, ring 20: 1.38 mm, a fair year.")
+    game.press("", "Snow 0.31 m. Wind took 5% of its branches. Its tip had 99 days uncovered.")
+    game.press("\x1b[D", "2018, ring 19: 1.62 mm, a good year.")
+    game.press("\r", "Year 2020")
+    expect game.quit() == "Saved the year 2020 in tmp/first."
+    _ = resume("--seed 1 --game tmp/first", 2020)
+  })
+}
 
 test "a game in four sittings is the same as in one" with scenarios {
   set_time_limit(120s)
