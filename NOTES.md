@@ -37,6 +37,7 @@ These are the ones that neither SPEC.md nor README.md gives.
 **Work**
 - Seeds and moves that aren't used in a year are lost.
 - A lifted rock can be carried any distance, and counts as in its old place until it's set down, even in years that you pass meanwhile. Trying to plant or to fell puts it back.
+- With no living tree at the cursor, or no move left, `x` says which, the tree first, and asks nothing.
 - Work that was saved by a version without `u` is final.
 
 **The map**
