@@ -73,6 +73,7 @@ pub fn draw(
   palette: ColorSupport,
 ) {
   layout = Layout.new(frame.columns)
+  padding = " ".repeat(layout.cell_width - 1)
   for index, plot in mountain.plots {
     spot = Spot.at(index)
     cell = if spot == cursor {
@@ -81,8 +82,7 @@ pub fn draw(
       plot_cell(plot, spot.step, outlooks[index], palette)
     }
 
-    text = cell.glyph.pad_end(layout.cell_width)
-    frame.put(layout.column_of(spot.step), spot.lane, text, cell.style)
+    frame.put(layout.column_of(spot.step), spot.lane, cell.glyph + padding, cell.style)
   }
 
   draw_key(edit frame, layout.key_column())
